@@ -1,0 +1,17 @@
+# Notes
+
+## Open questions
+- **Whose bar numbers do the cuts use?** Parts that are marked differently number their bars
+  differently. The first part in the file is taken to be the conductor's score, and cuts name its bars.
+- **What is a pass?** A bar's pass 2 is the second time that this bar is played in the uncut score.
+  So a second ending is on its pass 1 when it's first reached, and passes count on after a D.C.
+- **Are repeats played after a D.C. or a D.S.?** By custom they aren't, unless the sign says
+  `with repeats`.
+
+## Rules that must always hold
+1. Following the new markings, every part plays the same sequence of bars.
+2. The orchestra leaves out the bars that the conductor cut, and no others.
+3. A cut on the second pass leaves the first pass intact.
+4. Parts whose unfolded lengths disagree are reported before any cut is made.
+5. Nobody is told to jump from or to the middle of a long rest. The rest is recounted.
+6. A sign or a cut that doesn't make sense is refused with its line, and never guessed at.
