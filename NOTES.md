@@ -15,3 +15,9 @@
 4. Parts whose unfolded lengths disagree are reported before any cut is made.
 5. Nobody is told to jump from or to the middle of a long rest. The rest is recounted.
 6. A sign or a cut that doesn't make sense is refused with its line, and never guessed at.
+
+## Other rules
+- Words of the notation may be in upper or lower case, and a range may use an en dash.
+- A part may begin at any bar number, such as 0 for an upbeat. After that, a number that's skipped
+  or used twice is refused. A bar number has to fit in 32 bits.
+- Two parts can't have the same name.

@@ -1,0 +1,46 @@
+// Reads the librarian's file. README.md describes the notation.
+
+import ./draft { Draft, Symbol }
+import ./part { Part }
+import ./words { Mistake, Words }
+
+// The first part is the conductor's score.
+pub data Piece { parts: List<Part> } where parts.size > 0
+
+pub fn parse(text: Str) -> Piece {
+  var parts = List<Part>(), names = Set<Text>(), open: Draft? = none
+  for index, line in text.trim_prefix("\u{feff}").lines() {
+    var words = Words(index + 1, line)
+    if words.eat("part") {
+      if open.take() is some(done) { parts.push(done.finish()) }
+
+      name = part_name(words)
+      if names.has(name) { fail words.mistake("there is already a part called {name}") }
+      names.add(name)
+      open = Draft(name, words.line)
+    } else if not words.is_done() {
+      edit current = open else fail words.mistake("expected a line such as \"part Violin I\"")
+      while not words.is_done() { current.add(read_symbol(edit words), words.line) }
+    }
+  }
+
+  if open.take() is some(done) { parts.push(done.finish()) }
+  if parts.is_empty() { fail Mistake { line: 1, message: "there are no parts" } }
+  Piece { parts }
+}
+
+fn part_name(words: Words) -> Text {
+  name = words.remainder()
+  if name.is_empty() { fail words.mistake("a part needs a name") }
+  if name.char_list().any(char => char.is_unsafe_to_print()) {
+    fail words.mistake("this name has a character that can't be printed")
+  }
+
+  name
+}
+
+fn read_symbol(edit words: Words) -> Symbol {
+  is_rest = words.eat("rest")
+  (first, last) = words.range()
+  :bars(first, last, is_rest)
+}

@@ -1,0 +1,42 @@
+import ./words { Mistake }
+
+fn refusal(text: Str) -> Text {
+  _ = parse(text) catch e { return "{e.line}: {e.message}" }
+  "accepted"
+}
+
+fn music_refusal(music: Str) -> Text { refusal("part Oboe\n{music}").trim_prefix("2: Oboe: ") }
+
+test "reads names, bars and rests, and skips comments" {
+  piece = parse(
+    "\u{feff}# Polka\r\nPart Lesní roh in F# # 1st\r\n0 1–8\n\n  REST 9-16 # tacet\npart B\n1"
+  )
+  expect piece.parts.map(part => part.name) == ["Lesní roh in F#", "B"]
+  expect piece.parts[0].passages.map(passage => (passage.size(), passage.is_rest))
+    == [(1, false), (8, false), (8, true)]
+}
+
+test "every part needs bars and a name of its own" {
+  expect refusal("") == "1: there are no parts"
+  expect refusal("\n1-8") == "2: expected a line such as \"part Violin I\""
+  expect refusal("part\n1-8") == "1: a part needs a name"
+  expect refusal("part A\u{1b}\n1") == "1: this name has a character that can't be printed"
+  expect refusal("part A\npart B\n1") == "1: A: this part has no bars"
+  expect refusal("part A\n1\npart A\n1") == "3: there is already a part called A"
+}
+
+test "bar numbers neither repeat nor skip" {
+  expect music_refusal("1-14 15a-16a 15b 17") == "accepted"
+  expect music_refusal("1-8 8-12") == "bar 8 can't come after bar 8"
+  expect music_refusal("1-8 10-12") == "bar 9 is missing before 10-12"
+  expect music_refusal("8-1") == "8-1 runs backwards"
+  expect music_refusal("1-8a") == "both ends of 1-8a need the same letter"
+}
+
+test "a word that isn't a bar number is refused" {
+  word = each("x", "-", "1-", "-1", "+1", "1-2-3", "1ab", "1č")
+  expect music_refusal(word) == "2: can't read \"{word}\""
+}
+
+expect music_refusal("rest") == "2: expected a bar number at the end of the line"
+expect music_refusal("1-4294967296") == "2: the bar number 4294967296 is too large"

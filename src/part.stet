@@ -1,0 +1,22 @@
+// A part as it's printed: its bars in page order, and the signs between them.
+
+// The number that's printed on a bar. Alternate endings often share numbers, as 15a and 15b do.
+pub data BarName { number: u32, letter: Char? = none }
+
+pub BarName is Shown {
+  fn text(self) -> Text {
+    if @letter is some(letter) { "{@number}{letter}" } else { "{@number}" }
+  }
+}
+
+// A run of bars with no sign inside it. A rest is printed as one block with a count above it.
+pub data Passage { first: BarName, last: BarName, is_rest: Bool = false }
+  where first.number <= last.number
+
+pub fn Passage.size(self) -> Int { Int(@last.number) - Int(@first.number) + 1 }
+
+pub data Part { name: Text, passages: List<Passage> }
+
+pub fn range_text(first: BarName, last: BarName) -> Text {
+  if first == last { "{first}" } else { "{first}-{last}" }
+}

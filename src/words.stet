@@ -1,0 +1,67 @@
+// Reads the words on one line of the notation.
+
+import ./part { BarName }
+
+// Something in the librarian's file that has to be corrected.
+pub data Mistake { line: Int, message: Text }
+
+pub type Words { pub readonly line: Int, all: List<Text>, at: Size }
+
+// A word that begins with # starts a comment, so the # in "Horn in F#" doesn't.
+pub fn Words.new(line: Int, text: Str) -> Words {
+  var all = List<Text>()
+  for word in text.words() {
+    if word.starts_with("#") { break }
+    all.push(word)
+  }
+
+  Words { line, all, at: 0 }
+}
+
+pub fn Words.is_done(self) -> Bool { @at >= @all.size }
+
+pub fn Words.mistake(self, message: Str) -> Mistake { Mistake { line: @line, message } }
+
+// Skips the words of a phrase if they come next, in either upper or lower case.
+pub fn Words.eat(edit self, phrase: Str) -> Bool {
+  var at = @at
+  for wanted in phrase.words() {
+    word = @all.get(at) else return false
+    if not word.equals_no_case_ascii(wanted) { return false }
+    at += 1
+  }
+
+  @at = at
+  true
+}
+
+pub fn Words.next(edit self, wanted: Str) -> Text {
+  if @is_done() { fail @mistake("expected {wanted} at the end of the line") }
+  @at += 1
+  @all[@at - 1]
+}
+
+pub fn Words.remainder(self) -> Text { @all[@at..].join(" ") }
+
+// Reads a bar such as 9 or 15a, or a range such as 9-16, and returns its first and last bars.
+pub fn Words.range(edit self) -> (BarName, BarName) {
+  word = @next("a bar number")
+  plain = word.replace("–", "-")
+  (first, last) = plain.cut('-')
+  (@bar_name(first, word), @bar_name(last else first, word))
+}
+
+fn Words.bar_name(self, text: Str, word: Str) -> BarName {
+  has_letter = text.bytes.last() is some('a'..='z')
+  digits = if has_letter { text.first_bytes(text.size - 1) } else { text }
+  if not is_digits(digits) { fail @mistake("can't read \"{word}\"") }
+
+  number = to_u32(digits) else fail @mistake("the bar number {digits} is too large")
+  BarName { number, letter: if has_letter { Char(text[text.size - 1]) } else { none } }
+}
+
+fn is_digits(text: Str) -> Bool {
+  not text.is_empty() and text.bytes.all(byte => byte.is_digit())
+}
+
+fn to_u32(digits: Str) -> u32? { u32.of(try digits.parse_digits(10)) }
