@@ -21,3 +21,6 @@
 - A part may begin at any bar number, such as 0 for an upbeat. After that, a number that's skipped
   or used twice is refused. A bar number has to fit in 32 bits.
 - Two parts can't have the same name.
+- Repeats don't nest, and only a part's first repeat may leave out its `|:`. A number of passes has
+  to fit in 16 bits.
+- A repeat's endings name each pass once. The last ending is for the last pass alone, and has no `:|`.

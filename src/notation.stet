@@ -1,7 +1,7 @@
 // Reads the librarian's file. README.md describes the notation.
 
 import ./draft { Draft, Symbol }
-import ./part { Part }
+import ./part { Part, Pass }
 import ./words { Mistake, Words }
 
 // The first part is the conductor's score.
@@ -40,6 +40,15 @@ fn part_name(words: Words) -> Text {
 }
 
 fn read_symbol(edit words: Words) -> Symbol {
+  if words.eat("|:") { return :start_repeat }
+  if words.eat(":|") { return :end_repeat(none) }
+  if words.eat_prefixed(":|x") is some(times) { return :end_repeat(words.pass_number(times)) }
+  if words.eat_prefixed("[") is some(list) {
+    var passes = List<Pass>()
+    for pass in list.split(',') { passes.push(words.pass_number(pass.trim_suffix("."))) }
+    return :ending(passes)
+  }
+
   is_rest = words.eat("rest")
   (first, last) = words.range()
   :bars(first, last, is_rest)

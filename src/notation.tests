@@ -40,3 +40,27 @@ test "a word that isn't a bar number is refused" {
 
 expect music_refusal("rest") == "2: expected a bar number at the end of the line"
 expect music_refusal("1-4294967296") == "2: the bar number 4294967296 is too large"
+
+test "a repeat that doesn't make sense is refused" {
+  expect music_refusal("1 |: 2") == "the |: at bar 2 has no :|"
+  expect music_refusal("|: 1 |: 2 :| :|") == "the |: at bar 1 has no :|"
+  expect music_refusal("|: 1 :| 2 :|") == "this repeat needs a |:"
+  expect music_refusal(each(":|", "1 |: :|", "1 |:", "|: [1 1"))
+    == "a repeat needs at least one bar"
+  expect music_refusal("1 :|x1") == "a repeat is played at least twice"
+  expect music_refusal("1 :|xx") == "2: \"x\" isn't a number of passes"
+  expect music_refusal("1 :|x0") == "2: passes are counted from 1 to 65535, so 0 is out of range"
+}
+
+test "endings that don't make sense are refused" {
+  expect music_refusal(each("1 [1 2 :| 3", "1 [1 2 :|"))
+    == "the :| of an ending has to be followed by the next ending, such as [2"
+  expect music_refusal(each("1 [1 :| [2 2", "1 [1 2 :| [2")) == "an ending needs at least one bar"
+  expect music_refusal("1 [1 2 [2 3") == "expected |: or :| before this ending"
+  expect music_refusal("1 [1 2") == "the endings at bar 2 need a :| and a second ending"
+  expect music_refusal("1 [1 2 :|x3") == "the endings give the number of passes, so write :| alone"
+  expect music_refusal(each("1 [1 2 :| [3 3", "1 [1,1 2 :| [2 3"))
+    == "the endings at bar 2 have to name each pass once, counting from 1"
+  expect music_refusal(each("1 [2 2 :| [1 3", "1 [1 2 :| [2,3 3"))
+    == "the last of the endings at bar 2 has to be for the last pass alone"
+}

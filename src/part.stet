@@ -9,13 +9,28 @@ pub BarName is Shown {
   }
 }
 
+pub type Pass = u16 where it >= 1
+
 // A run of bars with no sign inside it. A rest is printed as one block with a count above it.
-pub data Passage { first: BarName, last: BarName, is_rest: Bool = false }
-  where first.number <= last.number
+pub data Passage {
+  first: BarName,
+  last: BarName,
+  is_rest: Bool = false,
+  repeat: Size? = none,       // the repeat that it's in, unless it's in that repeat's last ending
+  ends_repeat: Bool = false,  // whether :| follows it
+} where first.number <= last.number
 
 pub fn Passage.size(self) -> Int { Int(@last.number) - Int(@first.number) + 1 }
 
-pub data Part { name: Text, passages: List<Passage> }
+// Signs refer to passages by their index in the part.
+pub data Repeat {
+  start: Size,
+  body_end: Size,  // the last passage that every pass plays
+  times: Int,
+  endings: List<Size>,  // where each pass goes after the body, or empty if there are no endings
+}
+
+pub data Part { name: Text, passages: List<Passage>, repeats: List<Repeat> }
 
 pub fn range_text(first: BarName, last: BarName) -> Text {
   if first == last { "{first}" } else { "{first}-{last}" }

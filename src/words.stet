@@ -1,6 +1,6 @@
 // Reads the words on one line of the notation.
 
-import ./part { BarName }
+import ./part { BarName, Pass }
 
 // Something in the librarian's file that has to be corrected.
 pub data Mistake { line: Int, message: Text }
@@ -41,6 +41,14 @@ pub fn Words.next(edit self, wanted: Str) -> Text {
   @all[@at - 1]
 }
 
+// Skips the next word if it begins with the prefix, and returns what follows the prefix.
+pub fn Words.eat_prefixed(edit self, prefix: Str) -> Text? {
+  word = (try @all.get(@at)).lower_ascii()
+  suffix: Text = try word.strip_prefix(prefix)
+  @at += 1
+  suffix
+}
+
 pub fn Words.remainder(self) -> Text { @all[@at..].join(" ") }
 
 // Reads a bar such as 9 or 15a, or a range such as 9-16, and returns its first and last bars.
@@ -49,6 +57,12 @@ pub fn Words.range(edit self) -> (BarName, BarName) {
   plain = word.replace("–", "-")
   (first, last) = plain.cut('-')
   (@bar_name(first, word), @bar_name(last else first, word))
+}
+
+pub fn Words.pass_number(self, digits: Str) -> Pass {
+  number = digits.parse_digits(10) else fail @mistake("\"{digits}\" isn't a number of passes")
+  Pass.of(number)
+    else fail @mistake("passes are counted from 1 to 65535, so {digits} is out of range")
 }
 
 fn Words.bar_name(self, text: Str, word: Str) -> BarName {
