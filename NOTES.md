@@ -24,3 +24,8 @@
 - Repeats don't nest, and only a part's first repeat may leave out its `|:`. A number of passes has
   to fit in 16 bits.
 - A repeat's endings name each pass once. The last ending is for the last pass alone, and has no `:|`.
+- A return is taken once, and can't be inside a repeat. It refers to the nearest Segno, Fine or
+  To Coda before it, and one of those that no return refers to is refused. Earlier returns and their
+  signs are passed over while it's played.
+- A Fine or a To Coda inside a repeat counts on the repeat's last pass. Neither of them, nor a Segno,
+  can be in an ending that has a `:|`.

@@ -1,6 +1,6 @@
 // Puts a part together from its bars and signs, and refuses those that don't make sense.
 
-import ./part { BarName, Part, Pass, Passage, Repeat, range_text }
+import ./part { BarName, Part, Pass, Passage, Repeat, Return, ReturnKind, Until, range_text }
 import ./words { Mistake }
 
 pub type Symbol =
@@ -8,6 +8,16 @@ pub type Symbol =
   | start_repeat
   | end_repeat(times: Pass?)
   | ending(passes: List<Pass>)
+  | segno
+  | fine
+  | to_coda
+  | coda
+  | return_sign(kind: ReturnKind, goal: Goal, with_repeats: Bool)
+
+pub type Goal = plain | al_fine | al_coda
+
+// A sign that a D.C. or D.S. refers to. A segno stands before its passage, and the others after.
+type Landmark { label: Text, passage: Size, line: Int, is_used: Bool = false }
 
 // An alternate ending: the passes that take it, and its first passage.
 type Ending { passes: List<Pass>, start: Size }
@@ -26,6 +36,11 @@ pub type Draft {
   passages: List<Passage> = [],
   repeats: List<Repeat> = [],
   stage: Stage = :outside,
+  segno: Landmark? = none,
+  fine: Landmark? = none,
+  to_coda: Landmark? = none,
+  has_return: Bool = false,
+  goal: Goal = :plain,               // of the previous symbol, if that was a return sign
   highest: Map<Char?, u32> = Map(),  // the highest bar number so far with each letter
 }
 
@@ -34,12 +49,22 @@ pub fn Draft.new(name: Str, line: Int) -> Draft { Draft { name, line } }
 pub fn Draft.add(edit self, symbol: Symbol, line: Int) {
   @line = line
   if @stage is :between_endings(_, _) and symbol is not :ending(_) { fail @missing_ending() }
+  if @goal is :al_fine {
+    fail @mistake("nothing can follow \"al Fine\", as it would never be played")
+  }
+
+  if (@goal is :al_coda) != (symbol is :coda) { fail @misplaced_coda() }
 
   match symbol {
     :bars(first, last, is_rest) => @add_bars(first, last, is_rest)
     :start_repeat => @start_repeat()
     :end_repeat(times) => @end_repeat(times)
     :ending(passes) => @start_ending(passes)
+    :segno => @segno = @replacement(@segno, "Segno", @passages.size)
+    :fine => @fine = @replacement(@fine, "Fine", @last_passage("Fine"))
+    :to_coda => @to_coda = @replacement(@to_coda, "To Coda", @last_passage("To Coda"))
+    :coda => @goal = :plain
+    :return_sign(kind, goal, with_repeats) => @add_return(kind, goal, with_repeats)
   }
 }
 
@@ -50,6 +75,12 @@ pub fn Draft.finish(take self) -> Part {
   }
 
   @leave_repeat()
+  if @passages[@passages.size - 1].return_sign?.until is some(:to_coda(_)) {
+    fail if @goal is :al_coda { @misplaced_coda() } else { @mistake("the Coda has no bars") }
+  }
+
+  for landmark in [@segno, @fine, @to_coda] { @require_used(landmark) }
+
   Part { name: @name, passages: @passages, repeats: @repeats }
 }
 
@@ -91,6 +122,7 @@ fn Draft.end_repeat(edit self, times: Pass?) {
     }
 
     @require_bars_since(endings[endings.size - 1].start, "an ending")
+    @refuse_landmarks_since(endings[endings.size - 1].start)
     @stage = :between_endings(start, endings)
   } else {
     start = @body_start()
@@ -115,7 +147,8 @@ fn Draft.start_ending(edit self, passes: [Pass]) {
 // its |:, since players disagree about where a later one would go back to.
 fn Draft.body_start(self) -> Size {
   start = if @stage is :in_body(at) { at } else { 0 }
-  if @stage is :outside and not @repeats.is_empty() { fail @mistake("this repeat needs a |:") }
+  is_first = @repeats.is_empty() and not @has_return
+  if @stage is :outside and not is_first { fail @mistake("this repeat needs a |:") }
   @require_bars_since(start, "a repeat")
   start
 }
@@ -167,4 +200,74 @@ fn Draft.add_repeat(edit self, take repeat: Repeat, end: Size) {
   for index in repeat.start..end { @passages[index].repeat = @repeats.size }
   @repeats.push(repeat)
   @stage = :outside
+}
+
+fn Draft.misplaced_coda(self) -> Mistake {
+  @mistake("\"al Coda\" and \"Coda\" go together, as in \"D.S. al Coda Coda 41-48\"")
+}
+
+fn Draft.last_passage(self, label: Str) -> Size {
+  if @passages.is_empty() { fail @mistake("{label} needs a bar before it") }
+  @passages.size - 1
+}
+
+// A return refers to the nearest landmark of each kind, so the previous one is out of reach now.
+fn Draft.replacement(self, previous: Landmark?, label: Str, passage: Size) -> Landmark {
+  @require_used(previous)
+  Landmark { label, passage, line: @line }
+}
+
+fn Draft.require_used(self, landmark: Landmark?) {
+  if landmark is some(sign) and not sign.is_used {
+    fail Mistake { ..@mistake("no D.C. or D.S. refers to this {sign.label}"), line: sign.line }
+  }
+}
+
+// A return doesn't reach the earlier endings of a repeat, or doesn't leave from them.
+fn Draft.refuse_landmarks_since(self, start: Size) {
+  for landmark in [@segno, @fine, @to_coda] {
+    if landmark is some(sign) and sign.passage >= start {
+      fail @mistake("{sign.label} can't be in an ending that's followed by :|")
+    }
+  }
+}
+
+fn Draft.add_return(edit self, kind: ReturnKind, goal: Goal, with_repeats: Bool) {
+  at = @last_passage(kind.label)
+  if @stage is :in_body(_) { fail @mistake("{kind.label} can't be between |: and :|") }
+  if @stage is :in_ending(_, endings) {
+    @require_bars_since(endings[endings.size - 1].start, "an ending")
+  }
+
+  @leave_repeat()
+  if @passages[at].return_sign is not none { fail @mistake("this bar already has a D.C. or D.S.") }
+
+  to = match kind {
+    :da_capo => 0
+    :dal_segno =>
+      use_landmark(edit @segno, 0, at) else fail @mistake("D.S. needs a Segno at an earlier bar")
+  }
+
+  until: Until = match goal {
+    :plain => :play_through
+    :al_fine => :fine(use_landmark(edit @fine, to, at) else fail @out_of_reach(kind, "Fine"))
+    :al_coda =>
+      :to_coda(use_landmark(edit @to_coda, to, at) else fail @out_of_reach(kind, "To Coda"))
+  }
+
+  @passages[at].return_sign = Return { kind, to, until, with_repeats }
+  @has_return = true
+  @goal = goal
+}
+
+fn Draft.out_of_reach(self, kind: ReturnKind, label: Str) -> Mistake {
+  @mistake("there is no {label} in the bars that this {kind.label} plays again")
+}
+
+// Marks a landmark as used and returns its passage, provided that it's from `first` to `last`.
+fn use_landmark(edit landmark: Landmark?, first: Size, last: Size) -> Size? {
+  edit sign = landmark else return none
+  if sign.passage < first or sign.passage > last { return none }
+  sign.is_used = true
+  sign.passage
 }

@@ -1,7 +1,7 @@
 // Reads the librarian's file. README.md describes the notation.
 
-import ./draft { Draft, Symbol }
-import ./part { Part, Pass }
+import ./draft { Draft, Goal, Symbol }
+import ./part { Part, Pass, ReturnKind }
 import ./words { Mistake, Words }
 
 // The first part is the conductor's score.
@@ -47,6 +47,24 @@ fn read_symbol(edit words: Words) -> Symbol {
     var passes = List<Pass>()
     for pass in list.split(',') { passes.push(words.pass_number(pass.trim_suffix("."))) }
     return :ending(passes)
+  }
+
+  if words.eat("segno") { return :segno }
+  if words.eat("fine") { return :fine }
+  if words.eat("to coda") { return :to_coda }
+  if words.eat("coda") { return :coda }
+  for kind in ReturnKind.all {
+    if words.eat(kind.label) {
+      goal: Goal = if words.eat("al fine") {
+        :al_fine
+      } else if words.eat("al coda") {
+        :al_coda
+      } else {
+        :plain
+      }
+
+      return :return_sign(kind, goal, words.eat("with repeats"))
+    }
   }
 
   is_rest = words.eat("rest")

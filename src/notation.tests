@@ -64,3 +64,27 @@ test "endings that don't make sense are refused" {
   expect music_refusal(each("1 [2 2 :| [1 3", "1 [1 2 :| [2,3 3"))
     == "the last of the endings at bar 2 has to be for the last pass alone"
 }
+
+test "a return needs the signs that it refers to" {
+  expect music_refusal("D.C. 1") == "D.C. needs a bar before it"
+  expect music_refusal("Fine 1") == "Fine needs a bar before it"
+  expect music_refusal(each("1 D.S.", "1 Segno D.S.")) == "D.S. needs a Segno at an earlier bar"
+  expect music_refusal("1 Fine Segno 2 D.S. al Fine")
+    == "there is no Fine in the bars that this D.S. plays again"
+  expect music_refusal("1 D.C. al Coda Coda 2")
+    == "there is no To Coda in the bars that this D.C. plays again"
+  expect music_refusal(each("1 Coda 2", "1 To Coda D.C. al Coda 2", "1 To Coda D.C. al Coda"))
+    == "\"al Coda\" and \"Coda\" go together, as in \"D.S. al Coda Coda 41-48\""
+  expect music_refusal("1 To Coda 2 D.C. al Coda Coda") == "the Coda has no bars"
+}
+
+test "a sign that would never be obeyed is refused" {
+  expect refusal("part A\n1 Fine\n2 D.C.") == "2: A: no D.C. or D.S. refers to this Fine"
+  expect music_refusal("Segno 1 Segno 2 D.S.") == "no D.C. or D.S. refers to this Segno"
+  expect music_refusal("1 Fine 2 D.C. al Fine 3")
+    == "nothing can follow \"al Fine\", as it would never be played"
+  expect music_refusal("1 [1 2 Fine :| [2 3") == "Fine can't be in an ending that's followed by :|"
+  expect music_refusal("|: 1 D.C. 2 :|") == "D.C. can't be between |: and :|"
+  expect music_refusal("1 D.C. 2 :|") == "this repeat needs a |:"
+  expect music_refusal("1 D.C. D.C.") == "this bar already has a D.C. or D.S."
+}

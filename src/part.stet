@@ -16,8 +16,9 @@ pub data Passage {
   first: BarName,
   last: BarName,
   is_rest: Bool = false,
-  repeat: Size? = none,       // the repeat that it's in, unless it's in that repeat's last ending
-  ends_repeat: Bool = false,  // whether :| follows it
+  repeat: Size? = none,         // the repeat that it's in, unless it's in that repeat's last ending
+  ends_repeat: Bool = false,    // whether :| follows it
+  return_sign: Return? = none,  // the D.C. or D.S. that follows it
 } where first.number <= last.number
 
 pub fn Passage.size(self) -> Int { Int(@last.number) - Int(@first.number) + 1 }
@@ -29,6 +30,17 @@ pub data Repeat {
   times: Int,
   endings: List<Size>,  // where each pass goes after the body, or empty if there are no endings
 }
+
+pub table ReturnKind | label: Str {
+  da_capo            | "D.C."
+  dal_segno          | "D.S."
+}
+
+// How a return ends: by playing on through its own sign, or at the sign after the given passage.
+// A coda begins right after the return sign.
+pub type Until = play_through | fine(Size) | to_coda(Size)
+
+pub data Return { kind: ReturnKind, to: Size, until: Until, with_repeats: Bool }
 
 pub data Part { name: Text, passages: List<Passage>, repeats: List<Repeat> }
 

@@ -17,3 +17,27 @@ test "alternate endings" {
   expect unfolded("1 [1,2 2 3 :| [3 4 |: 5 :|") == "1 2 3 1 2 3 1 4 5 5"
   expect unfolded("|: 1 [1,3 2 :| [2. 3 :| [4 |: 4 :|") == "1 2 1 3 1 2 1 4 4"
 }
+
+test "return signs" {
+  expect unfolded("1 2 D.C. 3") == "1 2 1 2 3"
+  expect unfolded("1 Fine 2 D.C. al Fine") == "1 2 1"
+  expect unfolded("1 Segno 2 To Coda 3 D.S. al Coda Coda 4") == "1 2 3 2 4"
+  expect unfolded("1 2 Fine d.c. al fine") == "1 2 1 2"
+}
+
+test "a return skips the repeats and takes the last endings, unless it says otherwise" {
+  minuet = "|: 1 [1 2 :| [2 3 |: 4 :| Fine |: 5 :|"
+  expect unfolded("{minuet} D.C. al Fine") == "1 2 1 3 4 4 5 5 1 3 4"
+  expect unfolded("{minuet} D.C. al Fine with repeats") == "1 2 1 3 4 4 5 5 1 2 1 3 4 4"
+  expect unfolded("1 :| To Coda 2 D.C. al Coda Coda |: 3 :|") == "1 1 2 1 3 3"
+}
+
+test "a Fine inside a repeat waits for the last pass" {
+  expect unfolded("|: 1 Fine 2 :| D.C. al Fine with repeats") == "1 2 1 2 1 2 1"
+  expect unfolded("|: 1 Segno 2 Fine [1 3 :| [2 4 D.S. al Fine") == "1 2 3 1 2 4 2"
+}
+
+test "a scherzo with two trios returns twice" {
+  expect unfolded("1 :| To Coda Fine 2 D.C. al Coda Coda 3 D.C. al Fine") == "1 1 2 1 3 1"
+  expect unfolded("Segno 1 D.S. Segno 2 D.S. 3 D.C.") == "1 1 2 2 3 1 2 3"
+}
