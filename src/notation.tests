@@ -1,5 +1,3 @@
-import ./words { Mistake }
-
 fn refusal(text: Str) -> Text {
   _ = parse(text) catch e { return "{e.line}: {e.message}" }
   "accepted"

@@ -1,0 +1,35 @@
+// Unfolded parts, and the check that they agree in length.
+
+import ./part { Part }
+import ./reading
+
+// A part, and its passages in playing order.
+pub data Unfolded { part: Part, order: List<Size> }
+
+pub fn Unfolded.new(take part: Part) -> Unfolded {
+  order = reading.unfold(part)
+  Unfolded { part, order }
+}
+
+// This doesn't list the bars, so a slip such as 1-800000000 is reported at once.
+pub fn Unfolded.length(self) -> Int { @order.sum(at => @part.passages[at].size()) }
+
+pub data Length { name: Text, bars: Int }
+pub data Disagreement { score: Length, others: List<Length> }
+
+// Parts that all play the same number of bars. The first is the conductor's score.
+pub type Ensemble { pub readonly parts: List<Unfolded> } where parts.size > 0
+
+pub fn Ensemble.new(take parts: List<Unfolded>) -> Ensemble {
+  require parts.size > 0
+
+  score = Length { name: parts[0].part.name, bars: parts[0].length() }
+  var others = List<Length>()
+  for each in parts {
+    bars = each.length()
+    if bars != score.bars { others.push(Length { name: each.part.name, bars }) }
+  }
+
+  if not others.is_empty() { fail Disagreement { score, others } }
+  Ensemble { parts }
+}
