@@ -5,6 +5,9 @@
   differently. The first part in the file is taken to be the conductor's score, and cuts name its bars.
 - **What is a pass?** A bar's pass 2 is the second time that this bar is played in the uncut score.
   So a second ending is on its pass 1 when it's first reached, and passes count on after a D.C.
+- **May a cut whose ends are both on pass 2 take out first-pass bars between them?** The spec says
+  that it leaves the first pass intact, so such a cut is refused, and so on for later passes. The
+  message gives the two cuts to write if it was meant.
 - **Are repeats played after a D.C. or a D.S.?** By custom they aren't, unless the sign says
   `with repeats`.
 
@@ -29,3 +32,4 @@
   signs are passed over while it's played.
 - A Fine or a To Coda inside a repeat counts on the repeat's last pass. Neither of them, nor a Segno,
   can be in an ending that has a `:|`.
+- Cuts may come in any order, and may touch or overlap. They all refer to the uncut score.

@@ -1,6 +1,6 @@
 // Unfolded parts, and the check that they agree in length.
 
-import ./part { Part }
+import ./part { Bar, BarName, Part }
 import ./reading
 
 // A part, and its passages in playing order.
@@ -13,6 +13,17 @@ pub fn Unfolded.new(take part: Part) -> Unfolded {
 
 // This doesn't list the bars, so a slip such as 1-800000000 is reported at once.
 pub fn Unfolded.length(self) -> Int { @order.sum(at => @part.passages[at].size()) }
+
+pub fn Unfolded.bars(self) -> List<Bar> {
+  var bars = List<Bar>()
+  for passage in @order {
+    for offset in 0..@part.passages[passage].size() { bars.push(Bar { passage, offset }) }
+  }
+
+  bars
+}
+
+pub fn Unfolded.bar_names(self) -> List<BarName> { @bars().map(bar => @part.bar_name(bar)) }
 
 pub data Length { name: Text, bars: Int }
 pub data Disagreement { score: Length, others: List<Length> }

@@ -1,14 +1,16 @@
 // Reads the librarian's file. README.md describes the notation.
 
+import ./cuts { Cut, Place }
 import ./draft { Draft, Goal, Symbol }
 import ./part { Part, Pass, ReturnKind }
 import ./words { Mistake, Words }
 
 // The first part is the conductor's score.
-pub data Piece { parts: List<Part> } where parts.size > 0
+pub data Piece { parts: List<Part>, cuts: List<Cut> } where parts.size > 0
 
 pub fn parse(text: Str) -> Piece {
   var parts = List<Part>(), names = Set<Text>(), open: Draft? = none
+  var cuts = List<Cut>()
   for index, line in text.trim_prefix("\u{feff}").lines() {
     var words = Words(index + 1, line)
     if words.eat("part") {
@@ -18,6 +20,9 @@ pub fn parse(text: Str) -> Piece {
       if names.has(name) { fail words.mistake("there is already a part called {name}") }
       names.add(name)
       open = Draft(name, words.line)
+    } else if words.eat("cut") {
+      if open.take() is some(done) { parts.push(done.finish()) }
+      cuts.push(read_cut(edit words))
     } else if not words.is_done() {
       edit current = open else fail words.mistake("expected a line such as \"part Violin I\"")
       while not words.is_done() { current.add(read_symbol(edit words), words.line) }
@@ -26,7 +31,7 @@ pub fn parse(text: Str) -> Piece {
 
   if open.take() is some(done) { parts.push(done.finish()) }
   if parts.is_empty() { fail Mistake { line: 1, message: "there are no parts" } }
-  Piece { parts }
+  Piece { parts, cuts }
 }
 
 fn part_name(words: Words) -> Text {
@@ -70,4 +75,31 @@ fn read_symbol(edit words: Words) -> Symbol {
   is_rest = words.eat("rest")
   (first, last) = words.range()
   :bars(first, last, is_rest)
+}
+
+// Reads "12", "9-12 pass 2" or "12 pass 1 through 14 pass 2".
+fn read_cut(edit words: Words) -> Cut {
+  (first, last) = words.range()
+  pass = read_pass(edit words)
+  var through = Place { bar: last, pass }
+  if first == last and words.eat("through") {
+    (bar, other) = words.range()
+    if bar != other {
+      fail words.mistake("expected a single bar after \"through\"")
+    }
+
+    through = Place { bar, pass: read_pass(edit words) }
+  }
+
+  if not words.is_done() {
+    fail words.mistake("a cut looks like \"cut 9-12 pass 2\" or \"cut 12 pass 2 through 20\"")
+  }
+
+  Cut { line: words.line, from: Place { bar: first, pass }, through }
+}
+
+fn read_pass(edit words: Words) -> Pass? {
+  if not words.eat("pass") { return none }
+  digits = words.next("the number of a pass")
+  words.pass_number(digits)
 }

@@ -86,3 +86,17 @@ test "a sign that would never be obeyed is refused" {
   expect music_refusal("1 D.C. 2 :|") == "this repeat needs a |:"
   expect music_refusal("1 D.C. D.C.") == "this bar already has a D.C. or D.S."
 }
+
+test "reads each form of cut" {
+  piece = parse("cut 3\npart A\n1-9\ncut 4-5a pass 2\nCut 4 pass 1 through 9 # to the end")
+  expect piece.cuts.map(cut => "{cut.line}: {cut}")
+    == ["1: cut 3", "4: cut 4 pass 2 through 5a pass 2", "5: cut 4 pass 1 through 9"]
+}
+
+test "a cut that can't be read is refused" {
+  expect refusal(each("cut 1 to 4", "cut 1-2 through 4", "cut 1 pass 2 3"))
+    == "1: a cut looks like \"cut 9-12 pass 2\" or \"cut 12 pass 2 through 20\""
+  expect refusal("cut 1 through 3-4") == "1: expected a single bar after \"through\""
+  expect refusal("cut 1 pass") == "1: expected the number of a pass at the end of the line"
+  expect refusal("part A\n1\ncut 1\n2") == "4: expected a line such as \"part Violin I\""
+}

@@ -23,6 +23,15 @@ pub data Passage {
 
 pub fn Passage.size(self) -> Int { Int(@last.number) - Int(@first.number) + 1 }
 
+pub fn Passage.bar_name(self, offset: Size) -> BarName {
+  require offset < @size()
+
+  BarName { ..@first, number: u32(Int(@first.number) + offset) }
+}
+
+// One printed bar, as its passage's index and the number of bars before it in that passage.
+pub data Bar { passage: Size, offset: Size }
+
 // Signs refer to passages by their index in the part.
 pub data Repeat {
   start: Size,
@@ -43,6 +52,8 @@ pub type Until = play_through | fine(Size) | to_coda(Size)
 pub data Return { kind: ReturnKind, to: Size, until: Until, with_repeats: Bool }
 
 pub data Part { name: Text, passages: List<Passage>, repeats: List<Repeat> }
+
+pub fn Part.bar_name(self, bar: Bar) -> BarName { @passages[bar.passage].bar_name(bar.offset) }
 
 pub fn range_text(first: BarName, last: BarName) -> Text {
   if first == last { "{first}" } else { "{first}-{last}" }

@@ -1,0 +1,89 @@
+// Finds the conductor's cuts in the score's playing order.
+
+import ./part { BarName, Pass }
+import ./passes
+import ./words { Mistake }
+
+// The pass may be left out for a bar that's only played once.
+pub data Place { bar: BarName, pass: Pass? }
+
+// Both ends are cut, along with all that's played between them.
+pub data Cut { line: Int, from: Place, through: Place }
+
+// A cut's first and last positions in playing order, counted from 0.
+pub data Span { first: Size, last: Size }
+
+pub Place is Shown {
+  fn text(self) -> Text {
+    if @pass is some(pass) { "{@bar} pass {pass}" } else { "{@bar}" }
+  }
+}
+
+pub Cut is Shown {
+  fn text(self) -> Text {
+    if @from == @through { "cut {@from}" } else { "cut {@from} through {@through}" }
+  }
+}
+
+fn Cut.mistake(self, message: Str) -> Mistake { Mistake { line: @line, message } }
+
+// The score's bars in playing order, each with its pass.
+pub type Timeline { pub readonly bars: List<BarName>, pub readonly passes: List<Int> }
+
+pub fn Timeline.new(take bars: List<BarName>) -> Timeline {
+  numbered = passes.number(bars)
+  Timeline { bars, passes: numbered }
+}
+
+fn Timeline.position(self, place: Place, cut: Cut) -> Size {
+  times = @bars.count(bar => bar == place.bar)
+  if times == 0 { fail cut.mistake("the score has no bar {place.bar}") }
+  if place.pass is none and times > 1 {
+    fail cut.mistake("bar {place.bar} is played {times} times, so say which pass is cut")
+  }
+
+  pass = place.pass else 1
+  for at, bar in @bars {
+    if bar == place.bar and @passes[at] == pass { return at }
+  }
+
+  often = if times == 1 { "once" } else { "{times} times" }
+  fail cut.mistake("bar {place.bar} has no pass {pass}, as it's only played {often}")
+}
+
+pub fn Timeline.locate(self, cut: Cut) -> Span {
+  first = @position(cut.from, cut)
+  last = @position(cut.through, cut)
+  if last < first {
+    fail cut.mistake("this cut runs backwards: bar {cut.through} is played before bar {cut.from}")
+  }
+
+  // After a D.C., a bar's pass 2 can be much later than the conductor had in mind.
+  if cut.from.pass is some(pass) and cut.through.pass == pass {
+    for at in reverse first..last {
+      if @passes[at] < pass { fail @spills_over(cut, at) }
+    }
+  }
+
+  Span { first, last }
+}
+
+// `at` is the cut's last bar that's on an earlier pass than its ends.
+fn Timeline.spills_over(self, cut: Cut, at: Size) -> Mistake {
+  earlier = "{@bars[at]} pass {@passes[at]}"
+  next = "{@bars[at + 1]} pass {@passes[at + 1]}"
+  halves = "\"cut {cut.from} through {earlier}\" and \"cut {next} through {cut.through}\""
+  cut.mistake(
+    "this cut would reach an earlier pass, at bar {earlier}. If that's meant, write {halves}"
+  )
+}
+
+// Returns the positions that are still played, in order. Cuts may overlap.
+pub fn kept_positions(length: Size, spans: [Span]) -> List<Size> {
+  var kept = List<Size>()
+  for at in 0..length {
+    if not spans.any(span => span.first <= at <= span.last) { kept.push(at) }
+  }
+
+  kept
+}

@@ -1,0 +1,49 @@
+import ./ensemble { Unfolded }
+import ./notation
+
+// Returns the bars that are left, or the reason that a cut is refused.
+fn after_cuts(music: Str, lines: Str) -> Text {
+  piece = notation.parse("part Score\n{music}\n{lines}")
+  timeline = Timeline(Unfolded(piece.parts[0]).bar_names())
+  var spans = List<Span>()
+  for cut in piece.cuts {
+    spans.push(timeline.locate(cut) catch e { return e.message })
+  }
+
+  kept_positions(timeline.bars.size, spans).map(at => "{timeline.bars[at]}").join(" ")
+}
+
+const dance = "1 |: 2-4 :| 5-6"
+
+test "a cut takes out both of its ends and what's played between them" {
+  expect after_cuts(dance, "") == "1 2 3 4 2 3 4 5 6"
+  expect after_cuts(dance, "cut 5") == "1 2 3 4 2 3 4 6"
+  expect after_cuts(dance, "cut 3-4 pass 1") == "1 2 2 3 4 5 6"
+  expect after_cuts(dance, "cut 4 pass 1 through 2 pass 2") == "1 2 3 3 4 5 6"
+}
+
+test "a cut on the second pass leaves the first pass intact" {
+  expect after_cuts(dance, "cut 2-3 pass 2") == "1 2 3 4 4 5 6"
+  expect after_cuts(dance, "cut 3 pass 2 through 5") == "1 2 3 4 2 6"
+}
+
+test "a cut on the second pass that would reach first-pass bars has to be spelled out" {
+  expect after_cuts("{dance} D.C.", "cut 3-5 pass 2")
+    == "this cut would reach an earlier pass, at bar 6 pass 1. If that's meant, write "
+      + "\"cut 3 pass 2 through 6 pass 1\" and \"cut 1 pass 2 through 5 pass 2\""
+  expect after_cuts("{dance} D.C.", "cut 3 pass 2 through 6 pass 1\ncut 1 pass 2 through 5 pass 2")
+    == "1 2 3 4 2 6"
+}
+
+test "cuts may be out of order, touch or overlap" {
+  expect after_cuts("1-9", "cut 7-8\ncut 2-4\ncut 3\ncut 4-5\ncut 6") == "1 9"
+}
+
+test "a cut has to name one stretch of the score" {
+  expect after_cuts(dance, "cut 5-7") == "the score has no bar 7"
+  expect after_cuts(dance, "cut 3") == "bar 3 is played 2 times, so say which pass is cut"
+  expect after_cuts(dance, "cut 3 pass 3") == "bar 3 has no pass 3, as it's only played 2 times"
+  expect after_cuts(dance, "cut 4-5 pass 2") == "bar 5 has no pass 2, as it's only played once"
+  expect after_cuts(dance, "cut 2 pass 2 through 4 pass 1")
+    == "this cut runs backwards: bar 4 pass 1 is played before bar 2 pass 2"
+}
