@@ -1,0 +1,66 @@
+// Translates the bars that a part has to play into pencil marks. We follow a player along the
+// route, and make a mark wherever the print alone would lead them off it.
+
+import ./part { Bar, Part }
+import ./passes
+import ./reading { Memory, Sign }
+import ./route { Visit }
+
+// `time` is 1 when the player first comes to the spot. It counts what they really play, since they
+// can't tell that a pass they never played has gone by.
+pub data Occasion { spot: Bar, time: Int }
+
+// What the print says to do after a visit. `to` is none if it says to stop. A repeat or a return
+// `is_taken` whenever the player goes back into the bars that it replays, even partway.
+pub data Direction { sign: Sign, to: Bar?, is_taken: Bool }
+
+pub data Jump { to: Bar?, instead_of: Direction }
+
+pub data Markings {
+  start: Bar,
+  jumps: Map<Occasion, Jump>,
+  recounts: Map<Occasion, Int>,
+  times_visited: Map<Bar, Int>,
+}
+
+pub fn translate(part: Part, visits: [Visit]) -> Markings {
+  require visits.size > 0
+
+  spots = visits.map(visit => visit.spot)
+  times = passes.number(spots)
+  printed = directions(part, spots)
+  var jumps = Map<Occasion, Jump>(), recounts = Map<Occasion, Int>()
+  var times_visited = Map<Bar, Int>()
+  for at, visit in visits {
+    occasion = Occasion { spot: visit.spot, time: times[at] }
+    next: Bar? = spots.get(at + 1)
+    if printed[at].to != next { jumps[occasion] = Jump { to: next, instead_of: printed[at] } }
+    if visit.bars != route.printed_count(part, visit.spot) { recounts[occasion] = visit.bars }
+    times_visited[visit.spot] = times[at]
+  }
+
+  Markings { start: spots[0], jumps, recounts, times_visited }
+}
+
+// Returns what the print says after each spot, to a player who has come by the spots before it.
+// They remember only the signs that they took, and not those that were ignored or jumped over.
+fn directions(part: Part, spots: [Bar]) -> List<Direction> {
+  var found = List<Direction>(), memory = Memory()
+  for at, spot in spots {
+    if route.ends_passage(part, spot) {
+      turn = memory.turn(part, spot.passage)
+      to = turn.to.map(passage => Bar { passage, offset: 0 })
+      is_taken = goes_back_with(to, spot, spots.get(at + 1))
+      if is_taken { memory.remember(turn.sign) }
+      found.push(Direction { sign: turn.sign, to, is_taken })
+    } else {
+      found.push(Direction { sign: :no_sign, to: route.next_on_page(part, spot), is_taken: false })
+    }
+  }
+
+  found
+}
+
+fn goes_back_with(printed: Bar?, spot: Bar, next: Bar?) -> Bool {
+  printed is some(start) and next is some(to) and start.passage <= to.passage <= spot.passage
+}
