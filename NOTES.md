@@ -33,3 +33,7 @@
 - A Fine or a To Coda inside a repeat counts on the repeat's last pass. Neither of them, nor a Segno,
   can be in an ending that has a `:|`.
 - Cuts may come in any order, and may touch or overlap. They all refer to the uncut score.
+- Cuts that leave no bar to play are refused.
+- The markings assume that a player remembers only the signs that they took. So a repeat, a Fine or
+  a To Coda that a jump has put out of step gets a mark of its own, and a sign that's never reached
+  gets none.

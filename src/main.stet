@@ -5,13 +5,22 @@ import io
 import ./ensemble { Disagreement, Ensemble, Unfolded }
 import ./listing
 import ./notation
+import ./plan
+import ./sheet
 import ./words { Mistake }
 
 // Turns a conductor's cuts into markings for each orchestral part.
 type Command =
+  | marks(file: cli.FileOrDash)  // print what to pencil into each part
   | order(file: cli.FileOrDash)  // print each part's playing order, before any cuts
 
 Command is cli.Cli
+
+fn print_marks(text: Str) {
+  piece = notation.parse(text)
+  orchestra = Ensemble(piece.parts.map(part => Unfolded(part)))
+  io.write_stdout(sheet.write(orchestra, piece.cuts, plan.make(orchestra, piece.cuts)))
+}
 
 fn print_order(text: Str) {
   parts = notation.parse(text).parts.map(part => Unfolded(part))
@@ -34,6 +43,7 @@ fn read(file: cli.FileOrDash) -> Text {
 
 fn run(command: Command) {
   match command {
+    :marks(file) => print_marks(read(file))
     :order(file) => print_order(read(file))
   }
 }

@@ -55,3 +55,57 @@ test "a mistake in the file exits with 1, and a file that can't be read with 2" 
     expect run_command("").exit_code == 2
   })
 }
+
+test "marks translates a cut for each differently marked part" with scenarios {
+  with_tool(() => {
+    write_file(
+      "in",
+      """
+        part Score
+        |: 1-7 [1 8a :| [2 8b Segno 9-12 To Coda 13-16 D.S. al Coda Coda 17-18
+        part Oboe
+        1-30
+        part Tuba
+        |: rest 1-8 :| rest 9-20 21-22
+        cut 3-4 pass 2
+        cut 11 pass 2 through 17
+        """,
+    )
+    expect run_command("marks in") == CommandResult {
+      stdout: """
+        cut 3 pass 2 through 4 pass 2 (2 bars)
+        cut 11 pass 2 through 17 (3 bars)
+        Every part plays 25 of its 30 bars.
+        "2nd time" means the second time that a player gets there, with the cuts made.
+
+        Score
+          After bar 2, 2nd time only: jump to bar 5.
+          After bar 10, 2nd time only: jump to bar 18.
+
+        Oboe
+          After bar 10: jump to bar 13.
+          After bar 26: jump to bar 30.
+
+        Tuba
+          In the rest at 1-8, 2nd time only: count 6 bars instead of 8.
+          In the rest at 9-20: count 10 bars instead of 12.
+          After the rest at 9-20: jump to bar 22.
+
+        """,
+    }
+  })
+}
+
+test "parts that disagree are reported before any cut is looked at" with scenarios {
+  with_tool(() => {
+    expect run_command("marks -", input: uneven + each("cut 1 pass 2", "cut 99"))
+      == CommandResult { exit_code: 1, stderr: uneven_report }
+  })
+}
+
+test "a slip of billions of bars is reported like any other" with scenarios {
+  with_tool(() => {
+    outcome = run_command("marks -", input: "part Score\n1-4000000000 :|\npart Oboe\n1-4")
+    expect outcome.exit_code == 1 and outcome.stderr.contains("Score plays 8000000000 bars")
+  })
+}

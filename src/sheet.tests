@@ -1,0 +1,77 @@
+import ./ensemble { Unfolded }
+import ./notation
+import ./words
+
+// Returns the instructions for the last part.
+fn marks(music: Str, cut_lines: Str) -> List<Text> {
+  piece = notation.parse("part Score\n{music}\n{cut_lines}")
+  orchestra = Ensemble(piece.parts.map(each => Unfolded(each)))
+  last = piece.parts.size - 1
+  instructions(piece.parts[last], plan.make(orchestra, piece.cuts).markings[last])
+}
+
+test "jumps, late starts and early stops" {
+  expect marks("1-8", "") == ["Nothing to mark."]
+  expect marks("1-8", "cut 8\ncut 4-5\ncut 1")
+    == ["Start at bar 2.", "After bar 3: jump to bar 6.", "After bar 7: stop."]
+  expect marks("1-8", "cut 1-8") fails words.Mistake { line: 3, .. }
+}
+
+const dance = "1-2 |: 3-8 :| 9-10"
+
+test "cuts inside a repeat" {
+  expect marks(dance, "cut 5-6 pass 2") == ["After bar 4, 2nd time only: jump to bar 7."]
+  expect marks(dance, "cut 5 pass 1\ncut 5 pass 2") == ["After bar 4, every time: jump to bar 6."]
+  expect marks(dance, "cut 3-4 pass 2")
+    == ["After bar 8, 1st time only: take the repeat, but from bar 5."]
+  expect marks(dance, "cut 7 pass 1 through 3 pass 2") == [
+    "After bar 6, 1st time only: jump back to bar 4.",
+    "After bar 8: ignore the repeat and play on to bar 9.",
+  ]
+}
+
+test "cutting one pass's worth, from anywhere, just drops the repeat" {
+  cut = each("cut 3-8 pass 1", "cut 3-8 pass 2", "cut 6 pass 1 through 5 pass 2")
+  expect marks(dance, cut) == ["After bar 8: ignore the repeat and play on to bar 9."]
+}
+
+test "times are counted as the player meets them, and not as in the uncut part" {
+  expect marks("|: 1-4 :|x3", "cut 1-2 pass 1\ncut 3 pass 3")
+    == ["Start at bar 3.", "After bar 2, 2nd time only: jump to bar 4."]
+}
+
+test "alternate endings" {
+  music = "|: 1-6 [1 7a :| [2 7b 8"
+  expect marks(music, "cut 7a through 6 pass 2")
+    == ["After bar 6: ignore the repeat and jump to bar 7b (ending 2)."]
+  expect marks(music, "cut 5 pass 1 through 7a") == [
+    "After bar 4, 1st time only: jump back to bar 1.",
+    "After bar 6: ignore the repeat and jump to bar 7b (ending 2).",
+  ]
+}
+
+test "return signs" {
+  music = "1-2 Segno 3-6 To Coda 7-8 D.S. al Coda Coda 9-10"
+  expect marks(music, "cut 3-4 pass 2") == ["After bar 8: take the D.S., but from bar 5."]
+  expect marks(music, "cut 3-6 pass 2")
+    == ["After bar 8: ignore the D.S. and play on to bar 9 (Coda)."]
+  expect marks(music, "cut 8") == [
+    "After bar 6, 2nd time only: jump to bar 9 (Coda).",
+    "After bar 7: jump back to bar 3 (Segno).",
+  ]
+}
+
+test "a rest is recounted, and never entered or left in the middle" {
+  music = "1-16\npart Tuba\n1-4 rest 5-12 13-16"
+  expect marks(music, "cut 7-9") == ["In the rest at 5-12: count 5 bars instead of 8."]
+  expect marks(music, "cut 5-12") == ["After bar 4: jump to bar 13."]
+  expect marks(music, "cut 3-6")
+    == ["After bar 2: jump to the rest at 5-12.", "In the rest at 5-12: count 6 bars instead of 8."]
+  expect marks(music, "cut 6-14")
+    == ["In the rest at 5-12: count 1 bar instead of 8.", "After the rest at 5-12: jump to bar 15."]
+}
+
+expect times_text([1, 3], 3) == ", 1st and 3rd time only"
+
+expect [2, 4, 11, 13, 22, 111].map(n => ordinal(n))
+  == ["2nd", "4th", "11th", "13th", "22nd", "111th"]
