@@ -1,3 +1,6 @@
+import random
+import ./composer
+import ./ensemble { Unfolded }
 import ./notation
 import ./part { range_text }
 
@@ -40,4 +43,14 @@ test "a Fine inside a repeat waits for the last pass" {
 test "a scherzo with two trios returns twice" {
   expect unfolded("1 :| To Coda Fine 2 D.C. al Coda Coda 3 D.C. al Fine") == "1 1 2 1 3 1"
   expect unfolded("Segno 1 D.S. Segno 2 D.S. 3 D.C.") == "1 1 2 2 3 1 2 3"
+}
+
+test "a made-up part unfolds as its form says" (seed: u64) {
+  var rng = random.new(seed)
+  for _ in 0..20 {
+    music = composer.compose(edit rng)
+    oboe = Unfolded(notation.parse("part Oboe\n{music.notation()}").parts[0])
+    expect oboe.bar_names().map(bar => Int(bar.number)) == music.played()
+    expect oboe.length() == music.played().size
+  }
 }
