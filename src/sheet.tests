@@ -1,5 +1,8 @@
+import random { Rng }
+import ./composer { Music }
 import ./ensemble { Unfolded }
 import ./notation
+import ./player
 import ./words
 
 // Returns the instructions for the last part.
@@ -75,3 +78,63 @@ expect times_text([1, 3], 3) == ", 1st and 3rd time only"
 
 expect [2, 4, 11, 13, 22, 111].map(n => ordinal(n))
   == ["2nd", "4th", "11th", "13th", "22nd", "111th"]
+
+// Returns a score, and parts of the same length whose forms have nothing to do with the score's.
+fn orchestra_of(edit rng: Rng) -> List<Music> {
+  var parts: List<Music> = [composer.compose(edit rng)]
+  length = parts[0].played().size
+  for _ in 0..4 {
+    var other = composer.compose(edit rng)
+    missing = length - other.played().size
+    if missing > 0 and other.final_goal() is not some(:fine) { other.add_plain(edit rng, missing) }
+    if other.played().size == length { parts.push(other) }
+  }
+
+  parts
+}
+
+fn rehearse(edit rng: Rng) {
+  parts = orchestra_of(edit rng)
+  var text = ""
+  for index, music in parts { text.add("part P{index}\n{music.notation()}\n") }
+
+  score = parts[0].played()
+  pass = List.filled_by(score.size, at => score[..at + 1].count(bar => bar == score[at]))
+  var is_cut = List.filled(score.size, false), is_refused = false
+  for _ in 0..rng.between(0, 4) {
+    first = rng.below(score.size)
+    reach = if rng.chance(0.6) { 4 } else { 20 }
+    last = rng.between(first, min(first + reach, score.size - 1))
+    text.add("cut {score[first]} pass {pass[first]} through {score[last]} pass {pass[last]}\n")
+    for at in first..=last {
+      is_cut[at] = true
+      if pass[first] == pass[last] and pass[at] < pass[first] { is_refused = true }
+    }
+  }
+
+  piece = notation.parse(text)
+  orchestra = Ensemble(piece.parts.map(each => Unfolded(each)))
+  if is_refused or not is_cut.has(false) {
+    expect plan.make(orchestra, piece.cuts) fails words.Mistake { .. }
+    return
+  }
+
+  pages = write(orchestra, piece.cuts, plan.make(orchestra, piece.cuts))
+    .split_text("\n\n")
+    .map(page => "{page}")
+  for index, music in parts {
+    var wanted = List<Int>()
+    for at, bar in music.played() {
+      if not is_cut[at] { wanted.push(player.sound(music, bar)) }
+    }
+
+    lines = pages[index + 1].lines().map(line => "{line.trim()}")
+    expect lines[0] == "P{index}"
+    expect player.perform(music, lines[1..]) == wanted
+  }
+}
+
+test "following the printed words, every part plays just the bars that weren't cut" (seed: u64) {
+  var rng = random.new(seed)
+  for _ in 0..20 { rehearse(edit rng) }
+}

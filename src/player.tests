@@ -1,0 +1,142 @@
+// A player for tests, who reads a made-up part and the words that were pencilled into it. They know
+// nothing of the cuts, and share no code with the program.
+
+import ./composer { Back, Bars, Music }
+
+// `times` is empty if it always applies.
+type Note { is_after: Bool, bar: Int, times: List<Int>, action: Text, times_used: Int = 0 }
+
+fn number(word: Str) -> Int {
+  word[..word.skip(0, ascii_set("0123456789"))].to_int() else panic("no number in {word}")
+}
+
+// Returns the bar that a phrase names. A rest has to be named whole, and a bar can't be in one.
+fn named_bar(music: Music, phrase: Str) -> Int {
+  if phrase.cut_text("the rest at ").1 is some(range) {
+    (first, last) = range.cut('-')
+    expect music.rests.has(Bars { first: number(first), last: number(last else first) })
+    return number(first)
+  }
+
+  bar = number(phrase.cut_text("bar ").1 else panic("no bar in {phrase}"))
+  expect not music.rests.any(rest => rest.has(bar))
+  bar
+}
+
+fn read_note(music: Music, line: Str) -> Note {
+  (head, some(action)) = line.cut_text(": ") else panic("no action in {line}")
+  (place, when) = head.cut_text(", ")
+  times = (when else "").words().filter(word => word[0].is_digit()).map(word => number(word))
+  Note { is_after: line.starts_with("After"), bar: named_bar(music, place), times, action }
+}
+
+fn use_note(edit notes: List<Note>, is_after: Bool, bar: Int, time: Int) -> Text? {
+  var found: Text? = none
+  for edit note in notes {
+    if note.is_after == is_after
+        and note.bar == bar
+        and (note.times.is_empty() or note.times.has(time)) {
+      expect found is none
+      note.times_used += 1
+      found = note.action
+    }
+  }
+
+  found
+}
+
+type Player {
+  passes_done: Map<Int, Int> = Map(),  // by section
+  returns_taken: List<Int> = [],       // by section
+}
+
+// Returns the name of the sign to obey after a bar, and the bar that it leads to. 0 means to stop.
+fn Player.read_print(self, music: Music, at: Int, bar: Int) -> (Text, Int) {
+  section = music.sections[at]
+  latest = @returns_taken.last() else -1
+  active: Back? = if at <= latest { music.sections[latest].back } else { none }
+  is_straight = active is some(back) and not back.with_repeats
+  done = if is_straight {
+    section.times - 1
+  } else {
+    min(@passes_done.get(at) else 0, section.times - 1)
+  }
+
+  goes_round = done < section.times - 1
+  if bar == section.body.last and not section.endings.is_empty() {
+    return (if goes_round { "repeat" } else { "" }, section.endings[done].first)
+  }
+
+  if bar < section.last_bar {
+    is_closed = section.endings.any(ending => ending.last == bar)
+    return if is_closed { ("repeat", section.body.first) } else { ("", bar + 1) }
+  }
+
+  if section.endings.is_empty() and goes_round { return ("repeat", section.body.first) }
+  if active is some(back) and back.through == at {
+    if back.goal is :fine { return ("Fine", 0) }
+    if back.goal is :coda { return ("To Coda", music.sections[latest].last_bar + 1) }
+  }
+
+  if section.back is some(back) and not @returns_taken.has(at) {
+    return (if back.is_da_capo { "D.C." } else { "D.S." }, music.sections[back.from].body.first)
+  }
+
+  ("", if at + 1 < music.sections.size { bar + 1 } else { 0 })
+}
+
+fn Player.go_back(edit self, music: Music, at: Int, sign: Str) {
+  if sign == "repeat" { return @passes_done.increment(at) }
+  @returns_taken.push(at)
+  if music.sections[at].back?.with_repeats == true { @passes_done.clear() }
+}
+
+// What's heard of a bar: its number, or for any bar of a rest, minus the rest's first number.
+pub fn sound(music: Music, bar: Int) -> Int {
+  if music.rests.first_where(rest => rest.has(bar)) is some(rest) { -rest.first } else { bar }
+}
+
+// Returns what's heard. It also expects that each instruction is needed, and names the right sign.
+pub fn perform(music: Music, lines: [Text]) -> List<Int> {
+  var notes = List<Note>(), bar = 1
+  for line in lines {
+    if line.starts_with("Start at") {
+      bar = named_bar(music, line)
+    } else if line != "Nothing to mark." {
+      notes.push(read_note(music, line))
+    }
+  }
+
+  var player = Player {}, heard = List<Int>(), visits = Map<Int, Int>()
+  while bar != 0 {
+    expect heard.size < 10_000
+    visits.increment(bar)
+    time = visits.get(bar) else panic("just counted")
+    last = music.rests.first_where(rest => rest.first == bar)?.last else bar
+    var count = last - bar + 1
+    if use_note(edit notes, false, bar, time) is some(action) {
+      expect action.ends_with(" instead of {count}.") and number(action[6..]) != count
+      count = number(action[6..])
+    }
+
+    heard.grow_by(count, sound(music, bar))
+
+    at = music.sections.find_where(section => last <= section.last_bar) else panic("off the page")
+    (sign, printed) = player.read_print(music, at, last)
+    if use_note(edit notes, true, bar, time) is some(action) {
+      if action.starts_with("take") { player.go_back(music, at, sign) }
+      if action.starts_with("take") or action.starts_with("ignore") {
+        expect not sign.is_empty() and action.contains(" the {sign}")
+      }
+
+      bar = if action.ends_with("stop.") { 0 } else { named_bar(music, action) }
+      expect bar != printed
+    } else {
+      if 0 < printed <= last { player.go_back(music, at, sign) }
+      bar = printed
+    }
+  }
+
+  expect notes.all(note => note.times_used >= max(note.times.size, 1))
+  heard
+}
