@@ -29,13 +29,42 @@ fn Cut.mistake(self, message: Str) -> Mistake { Mistake { line: @line, message }
 
 // The score's bars in playing order, each with its pass.
 pub type Timeline { pub readonly bars: List<BarName>, pub readonly passes: List<Int> }
+  claim @passes.size == @bars.size
+  claim every at in 0..@bars.size { @passes[at] == passes.pass_at(@bars, at) }
 
 pub fn Timeline.new(take bars: List<BarName>) -> Timeline {
+  claim result.bars == old bars
+
   numbered = passes.number(bars)
   Timeline { bars, passes: numbered }
 }
 
+// Whether a place names the bar at this position, and couldn't mean another.
+pub spec fn names(place: Place, bars: [BarName], at: Int) -> Bool {
+  0 <= at < bars.size and bars[at] == place.bar and match place.pass {
+    some(pass) => passes.pass_at(bars, at) == pass
+    none => bars.count(bar => bar == place.bar) <= 1
+  }
+}
+
+pub spec fn is_found_at(cut: Cut, bars: [BarName], span: Span) -> Bool {
+  names(cut.from, bars, span.first)
+    and names(cut.through, bars, span.last)
+    and span.first <= span.last
+}
+
+// A cut whose ends are both on one pass takes out nothing from an earlier pass.
+pub spec fn spares_earlier_passes(cut: Cut, bars: [BarName], span: Span) -> Bool {
+  if cut.from.pass is some(pass) and cut.through.pass == pass {
+    every at in span.first..span.last + 1 { passes.pass_at(bars, at) >= pass }
+  } else {
+    true
+  }
+}
+
 fn Timeline.position(self, place: Place, cut: Cut) -> Size {
+  claim if succeeds { names(place, @bars, result) }
+
   times = @bars.count(bar => bar == place.bar)
   if times == 0 { fail cut.mistake("the score has no bar {place.bar}") }
   if place.pass is none and times > 1 {
@@ -52,6 +81,9 @@ fn Timeline.position(self, place: Place, cut: Cut) -> Size {
 }
 
 pub fn Timeline.locate(self, cut: Cut) -> Span {
+  claim if succeeds { is_found_at(cut, @bars, result) }
+  claim if succeeds { spares_earlier_passes(cut, @bars, result) }
+
   first = @position(cut.from, cut)
   last = @position(cut.through, cut)
   if last < first {
@@ -78,8 +110,19 @@ fn Timeline.spills_over(self, cut: Cut, at: Size) -> Mistake {
   )
 }
 
+// `kept` has each position that's in no span, once and in order, and nothing else.
+pub spec fn is_what_remains(kept: [Size], length: Int, spans: [Span]) -> Bool {
+  (every index in 1..kept.size { kept[index - 1] < kept[index] })
+    and (every at in kept { at < length })
+    and every at in 0..length {
+      kept.has(at) == not spans.any(span => span.first <= at <= span.last)
+    }
+}
+
 // Returns the positions that are still played, in order. Cuts may overlap.
 pub fn kept_positions(length: Size, spans: [Span]) -> List<Size> {
+  claim is_what_remains(result, length, spans)
+
   var kept = List<Size>()
   for at in 0..length {
     if not spans.any(span => span.first <= at <= span.last) { kept.push(at) }

@@ -11,13 +11,30 @@ pub fn Unfolded.new(take part: Part) -> Unfolded {
   Unfolded { part, order }
 }
 
+spec fn size_of(part: Part, at: Int) -> Int {
+  passage = part.passages.get(at) else return 0
+  passage.last.number - passage.first.number + 1
+}
+
+pub spec fn bars_played(unfolded: Unfolded) -> Int {
+  unfolded.order.sum(at => size_of(unfolded.part, at))
+}
+
 // This doesn't list the bars, so a slip such as 1-800000000 is reported at once.
-pub fn Unfolded.length(self) -> Int { @order.sum(at => @part.passages[at].size()) }
+pub fn Unfolded.length(self) -> Int {
+  claim result == bars_played(self)
+
+  @order.sum(at => @part.passages[at].size())
+}
 
 pub fn Unfolded.bars(self) -> List<Bar> {
+  claim result.size == bars_played(self)
+
   var bars = List<Bar>()
-  for passage in @order {
-    for offset in 0..@part.passages[passage].size() { bars.push(Bar { passage, offset }) }
+  for index, passage in @order {
+    invariant bars.size == @order[..index].sum(at => size_of(@part, at))
+
+    bars += List.filled_by(@part.passages[passage].size(), offset => Bar { passage, offset })
   }
 
   bars
@@ -30,9 +47,12 @@ pub data Disagreement { score: Length, others: List<Length> }
 
 // Parts that all play the same number of bars. The first is the conductor's score.
 pub type Ensemble { pub readonly parts: List<Unfolded> } where parts.size > 0
+  claim every each in @parts { bars_played(each) == bars_played(@parts[0]) }
 
 pub fn Ensemble.new(take parts: List<Unfolded>) -> Ensemble {
   require parts.size > 0
+  claim fails == (old parts).any(each => bars_played(each) != bars_played((old parts)[0]))
+  claim if succeeds { result.parts == old parts }
 
   score = Length { name: parts[0].part.name, bars: parts[0].length() }
   var others = List<Length>()
