@@ -3,7 +3,7 @@
 import ./cuts { Cut, Span, Timeline }
 import ./ensemble { Ensemble, Unfolded }
 import ./markings { Markings }
-import ./route
+import ./route { Visit }
 import ./words { Mistake }
 
 pub data Plan {
@@ -13,6 +13,30 @@ pub data Plan {
 }
 
 pub fn make(orchestra: Ensemble, wanted: [Cut]) -> Plan {
+  claim if succeeds {
+    result.spans.size == wanted.size and every index in 0..wanted.size {
+      cuts.is_found_at(wanted[index], orchestra.parts[0].bar_names(), result.spans[index])
+        and cuts.spares_earlier_passes(
+          wanted[index],
+          orchestra.parts[0].bar_names(),
+          result.spans[index],
+        )
+    }
+  }
+
+  claim if succeeds {
+    every each in orchestra.parts {
+      cuts.is_what_remains(result.kept, ensemble.bars_played(each), result.spans)
+    }
+  }
+
+  // Every part is marked for the same positions.
+  claim if succeeds {
+    result.markings.size == orchestra.parts.size and every index in 0..orchestra.parts.size {
+      result.markings[index] == mark(orchestra.parts[index], result.kept)
+    }
+  }
+
   timeline = Timeline(orchestra.parts[0].bar_names())
   var spans = List<Span>()
   for cut in wanted { spans.push(timeline.locate(cut)) }
@@ -27,6 +51,20 @@ pub fn make(orchestra: Ensemble, wanted: [Cut]) -> Plan {
 }
 
 fn mark(unfolded: Unfolded, kept: [Size]) -> Markings {
+  claim markings.leads_along(
+    result,
+    unfolded.part,
+    route_of(unfolded, kept),
+    markings.directions(unfolded.part, route_of(unfolded, kept).map(visit => visit.spot)),
+  )
+
+  markings.translate(unfolded.part, route_of(unfolded, kept))
+}
+
+fn route_of(unfolded: Unfolded, kept: [Size]) -> List<Visit> {
+  claim route.bar_by_bar(result)
+    == kept.map(at => route.spot_of(unfolded.part, unfolded.bars()[at]))
+
   bars = unfolded.bars()
-  markings.translate(unfolded.part, route.visits(unfolded.part, kept.map(at => bars[at])))
+  route.visits(unfolded.part, kept.map(at => bars[at]))
 }
