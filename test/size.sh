@@ -1,0 +1,20 @@
+#!/bin/sh
+# Runs far more than the longest opera: 100 parts of 100,000 bars each, with 1,000 cuts.
+set -eu
+
+awk 'BEGIN {
+  for (part = 0; part < 100; part++) {
+    print "part P" part
+    if (part % 2 == 0) for (n = 1; n <= 50000; n += 10) print "|: " n "-" n + 3 " rest " n + 4 "-" n + 9 " :|"
+    else print "1-100000"
+  }
+  for (n = 1; n <= 50000; n += 50) print "cut " n + 2 "-" n + 5 " pass 2"
+}' > in
+
+"$PROGRAM" marks in > out
+grep -qF 'Every part plays 96000 of its 100000 bars.' out
+[ "$(grep -c ': jump to' out)" = 100000 ]
+[ "$(grep -c '2nd time only: count 4 bars instead of 6' out)" = 50000 ]
+
+"$PROGRAM" order in > out
+[ "$(grep -c ': 100000 bars$' out)" = 100 ]
