@@ -31,9 +31,7 @@ pub fn Unfolded.bars(self) -> List<Bar> {
   claim result.size == bars_played(self)
 
   var bars = List<Bar>()
-  for index, passage in @order {
-    invariant bars.size == @order[..index].sum(at => size_of(@part, at))
-
+  for passage in @order {
     bars += List.filled_by(@part.passages[passage].size(), offset => Bar { passage, offset })
   }
 

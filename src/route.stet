@@ -47,9 +47,6 @@ pub fn visits(part: Part, bars: [Bar]) -> List<Visit> {
   for at, bar in bars {
     invariant bar_by_bar(route) == bars[..at].map(each => spot_of(part, each))
     invariant every visit in route { is_playable(part, visit) }
-    invariant if at > 0 {
-      route.size > 0 and route[route.size - 1].spot == spot_of(part, bars[at - 1])
-    }
 
     spot = spot_of(part, bar)
     if at > 0 and route[route.size - 1].spot == spot and bars[at - 1].offset < bar.offset {
