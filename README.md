@@ -97,7 +97,7 @@ Proved, for every run that gets as far as an answer:
   This takes the program's own reading of the printed signs as given.
 
 Only tested:
-- Reading the notation and the printed signs, and so unfolding itself. Besides the examples, made-up
+- Reading the notation and the printed signs, and so unfolding and bar numbering. Besides the examples, made-up
   parts are compared with an order that's worked out another way.
 - The wording. A separate test player reads the printed instructions for random parts and cuts, and has
   to play the right bars and need every instruction.

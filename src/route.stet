@@ -13,6 +13,10 @@ spec fn is_playable(part: Part, visit: Visit) -> Bool {
 }
 
 pub fn spot_of(part: Part, bar: Bar) -> Bar {
+  // The claims on routes call this, so it needs one of its own.
+  claim result.passage == bar.passage
+  claim part.passages[bar.passage].is_rest or result == bar
+
   if part.passages[bar.passage].is_rest { Bar { ..bar, offset: 0 } } else { bar }
 }
 
