@@ -93,35 +93,70 @@ fn orchestra_of(edit rng: Rng) -> List<Music> {
   parts
 }
 
+// A made-up cut: its first and last positions in playing order, the line that asks for it, and the
+// line that the sheet has to give for it.
+type Request { first: Int, last: Int, is_refused: Bool, line: Text, heading: Text }
+
+fn counted(bars: Int) -> Text { bars.with_noun("bar", "bars") }
+
+fn request_of(edit rng: Rng, score: [Int]) -> Request {
+  pass = List.filled_by(score.size, at => score[..at + 1].count(bar => bar == score[at]))
+  first = rng.below(score.size)
+  reach = if rng.chance(0.6) { 4 } else { 20 }
+  last = rng.between(first, min(first + reach, score.size - 1))
+
+  // The passes may be left out if both bars are only played once.
+  is_once = [first, last].all(at => score.count(bar => bar == score[at]) == 1)
+  is_bare = is_once and rng.chance(0.5)
+  ends =
+    [first, last].map(at => if is_bare { "{score[at]}" } else { "{score[at]} pass {pass[at]}" })
+  in_full = "cut {ends[0]} through {ends[1]}"
+  as_range = "cut {score[first]}-{ends[1]}"
+  is_one_pass = pass[first] == pass[last]
+  Request {
+    first,
+    last,
+    is_refused: is_one_pass and pass[first..last].any(each => each < pass[first]),
+    line: if is_one_pass and rng.chance(0.5) { as_range } else { in_full },
+    heading: "{if first == last { "cut {ends[0]}" } else { in_full }} ({counted(last - first + 1)})",
+  }
+}
+
+fn refused_line(orchestra: Ensemble, wanted: [Cut]) -> Int? {
+  _ = plan.make(orchestra, wanted) catch e { return e.line }
+  none
+}
+
 fn rehearse(edit rng: Rng) {
   parts = orchestra_of(edit rng)
-  var text = ""
-  for index, music in parts { text.add("part P{index}\n{music.notation()}\n") }
-
   score = parts[0].played()
-  pass = List.filled_by(score.size, at => score[..at + 1].count(bar => bar == score[at]))
-  var is_cut = List.filled(score.size, false), is_refused = false
-  for _ in 0..rng.between(0, 4) {
-    first = rng.below(score.size)
-    reach = if rng.chance(0.6) { 4 } else { 20 }
-    last = rng.between(first, min(first + reach, score.size - 1))
-    text.add("cut {score[first]} pass {pass[first]} through {score[last]} pass {pass[last]}\n")
-    for at in first..=last {
-      is_cut[at] = true
-      if pass[first] == pass[last] and pass[at] < pass[first] { is_refused = true }
-    }
-  }
+  var requests = List<Request>()
+  for _ in 0..rng.between(0, 4) { requests.push(request_of(edit rng, score)) }
+
+  // The cuts come first, so that the first of them is on line 1.
+  var text = requests.map(request => "{request.line}\n").join("")
+  for index, music in parts { text.add("part P{index}\n{music.notation()}\n") }
 
   piece = notation.parse(text)
   orchestra = Ensemble(piece.parts.map(each => Unfolded(each)))
-  if is_refused or not is_cut.has(false) {
-    expect plan.make(orchestra, piece.cuts) fails words.Mistake { .. }
+  is_cut = List.filled_by(score.size, at => requests.any(cut => cut.first <= at <= cut.last))
+  left = is_cut.count(is_gone => not is_gone)
+  refused = requests.find_where(request => request.is_refused)
+  if refused is not none or left == 0 {
+    expect refused_line(orchestra, piece.cuts) == (refused else requests.size - 1) + 1
     return
   }
 
   pages = write(orchestra, piece.cuts, plan.make(orchestra, piece.cuts))
     .split_text("\n\n")
     .map(page => "{page}")
+  expect pages.size == parts.size + 1
+  expect pages[0].lines().map(line => "{line}")
+    == requests.map(request => request.heading) + [
+      "Every part plays {left} of its {counted(score.size)}.",
+      "\"2nd time\" means the second time that a player gets there, with the cuts made.",
+    ]
+
   for index, music in parts {
     var wanted = List<Int>()
     for at, bar in music.played() {
@@ -131,6 +166,7 @@ fn rehearse(edit rng: Rng) {
     lines = pages[index + 1].lines().map(line => "{line.trim()}")
     expect lines[0] == "P{index}"
     expect player.perform(music, lines[1..]) == wanted
+    if requests.is_empty() { expect lines[1..] == ["Nothing to mark."] }
   }
 }
 
