@@ -31,7 +31,7 @@
   To Coda before it, and one of those that no return refers to is refused. Earlier returns and their
   signs are passed over while it's played.
 - A Fine or a To Coda inside a repeat counts on the repeat's last pass. Neither of them, nor a Segno,
-  can be in an ending that has a `:|`.
+  can be in an ending that has a `:|`. In the last ending, they have to come after one of its bars.
 - Cuts may come in any order, and may touch or overlap. They all refer to the uncut score.
 - Cuts that leave no bar to play are refused.
 - The markings assume that a player remembers only the signs that they took. So a repeat, a Fine or

@@ -61,8 +61,8 @@ pub fn Draft.add(edit self, symbol: Symbol, line: Int) {
     :end_repeat(times) => @end_repeat(times)
     :ending(passes) => @start_ending(passes)
     :segno => @segno = @replacement(@segno, "Segno", @passages.size)
-    :fine => @fine = @replacement(@fine, "Fine", @last_passage("Fine"))
-    :to_coda => @to_coda = @replacement(@to_coda, "To Coda", @last_passage("To Coda"))
+    :fine => @fine = @exit_sign(@fine, "Fine")
+    :to_coda => @to_coda = @exit_sign(@to_coda, "To Coda")
     :coda => @goal = :plain
     :return_sign(kind, goal, with_repeats) => @add_return(kind, goal, with_repeats)
   }
@@ -209,6 +209,16 @@ fn Draft.misplaced_coda(self) -> Mistake {
 fn Draft.last_passage(self, label: Str) -> Size {
   if @passages.is_empty() { fail @mistake("{label} needs a bar before it") }
   @passages.size - 1
+}
+
+// A Fine or a To Coda goes with the passage before it, so that has to be in the same ending.
+fn Draft.exit_sign(self, previous: Landmark?, label: Str) -> Landmark {
+  passage = @last_passage(label)
+  if @stage is :in_ending(_, endings) and passage < endings[endings.size - 1].start {
+    fail @mistake("{label} needs a bar before it in this ending")
+  }
+
+  @replacement(previous, label, passage)
 }
 
 // A return refers to the nearest landmark of each kind, so the previous one is out of reach now.

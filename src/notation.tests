@@ -87,6 +87,16 @@ test "a sign that would never be obeyed is refused" {
   expect music_refusal("1 D.C. D.C.") == "this bar already has a D.C. or D.S."
 }
 
+// After "[2" it would belong to the last bar of the first ending, which the return never plays.
+test "a Fine or a To Coda can't open an ending" {
+  expect music_refusal(
+    each("|: 1 [1 2 :| [2 Fine 3 4 D.C. al Fine", "|: 1 [1 Fine 2 :| [2 3 4 D.C. al Fine")
+  ) == "Fine needs a bar before it in this ending"
+  expect music_refusal("|: 1 [1 2 :| [2 To Coda 3 4 D.C. al Coda Coda 5")
+    == "To Coda needs a bar before it in this ending"
+  expect music_refusal("|: 1 [1 2 :| [2 3 Fine 4 D.C. al Fine") == "accepted"
+}
+
 test "reads each form of cut" {
   piece = parse("cut 3\npart A\n1-9\ncut 4-5a pass 2\nCut 4 pass 1 through 9 # to the end")
   expect piece.cuts.map(cut => "{cut.line}: {cut}")
