@@ -1,7 +1,7 @@
 // A player for tests, who reads a made-up part and the words that were pencilled into it. They know
 // nothing of the cuts, and share no code with the program.
 
-import ./composer { Back, Bars, Music }
+import ./composer { Back, Bars, Music, Section }
 
 // `times` is empty if it always applies.
 type Note { is_after: Bool, bar: Int, times: List<Int>, action: Text, times_used: Int = 0 }
@@ -21,6 +21,57 @@ fn named_bar(music: Music, phrase: Str) -> Int {
   bar = number(phrase.cut_text("bar ").1 else panic("no bar in {phrase}"))
   expect not music.rests.any(rest => rest.has(bar))
   bar
+}
+
+// Returns the signs that a player could find a bar by.
+fn signs_at(music: Music, bar: Int) -> List<Text> {
+  var signs = List<Text>()
+  for section in music.sections {
+    passes = [1, 2, 3].filter(pass => section.endings.get(pass - 1)?.first == bar)
+    if not passes.is_empty() {
+      signs.push("ending {passes.map(pass => "{pass}").join(",")}")
+    }
+
+    back = section.back else continue
+    if not back.is_da_capo and music.sections[back.from].body.first == bar { signs.push("Segno") }
+    if back.goal is :coda and section.last_bar + 1 == bar { signs.push("Coda") }
+  }
+
+  signs
+}
+
+// Returns the bar that a sentence sends the player to. If the print has a sign there, the sentence
+// has to end with one in brackets, and otherwise it mustn't.
+fn destination(music: Music, sentence: Str) -> Int {
+  bar = named_bar(music, sentence)
+  signs = signs_at(music, bar)
+  if sentence.cut_text(" (").1 is some(signpost) {
+    expect signs.any(sign => signpost == "{sign}).")
+  } else {
+    expect signs.is_empty()
+  }
+
+  bar
+}
+
+// Returns the words that an instruction has to begin with, to lead from the bar `last` to the bar
+// `to` when the print has this sign.
+fn opening(section: Section, last: Int, to: Int, sign: Str) -> Text {
+  way = if to == 0 {
+    "stop."
+  } else if to == last + 1 {
+    "play on to "
+  } else if to <= last {
+    "jump back to "
+  } else {
+    "jump to "
+  }
+
+  // A jump from the fork before the endings only drops the repeat if it leads past its last :|.
+  stays = last == section.body.last
+    and section.endings.last() is some(ending)
+    and section.body.first <= to < ending.first
+  if sign.is_empty() or (sign == "repeat" and stays) { way } else { "ignore the {sign} and {way}" }
 }
 
 fn read_note(music: Music, line: Str) -> Note {
@@ -96,16 +147,20 @@ pub fn sound(music: Music, bar: Int) -> Int {
   if music.rests.first_where(rest => rest.has(bar)) is some(rest) { -rest.first } else { bar }
 }
 
-// Returns what's heard. It also expects that each instruction is needed, and names the right sign.
+// Returns what's heard. It also expects that the instructions come in page order, and that each is
+// needed and names the right signs.
 pub fn perform(music: Music, lines: [Text]) -> List<Int> {
   var notes = List<Note>(), bar = 1
   for line in lines {
     if line.starts_with("Start at") {
-      bar = named_bar(music, line)
+      bar = destination(music, line)
+      expect bar != 1 and notes.is_empty()
     } else if line != "Nothing to mark." {
       notes.push(read_note(music, line))
     }
   }
+
+  expect notes.map(note => (note.bar, note.is_after)).is_sorted()
 
   var player = Player {}, heard = List<Int>(), visits = Map<Int, Int>()
   while bar != 0 {
@@ -124,12 +179,14 @@ pub fn perform(music: Music, lines: [Text]) -> List<Int> {
     at = music.sections.find_where(section => last <= section.last_bar) else panic("off the page")
     (sign, printed) = player.read_print(music, at, last)
     if use_note(edit notes, true, bar, time) is some(action) {
-      if action.starts_with("take") { player.go_back(music, at, sign) }
-      if action.starts_with("take") or action.starts_with("ignore") {
-        expect not sign.is_empty() and action.contains(" the {sign}")
+      bar = if action.ends_with("stop.") { 0 } else { destination(music, action) }
+      if 0 < printed <= bar <= last {
+        expect action.starts_with("take the {sign}, but from ")
+        player.go_back(music, at, sign)
+      } else {
+        expect action.starts_with(opening(music.sections[at], last, bar, sign))
       }
 
-      bar = if action.ends_with("stop.") { 0 } else { named_bar(music, action) }
       expect bar != printed
     } else {
       if 0 < printed <= last { player.go_back(music, at, sign) }

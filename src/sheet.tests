@@ -64,6 +64,15 @@ test "return signs" {
   ]
 }
 
+test "a signpost names only a sign that's printed at the bar" {
+  expect marks("1-4 D.C.", "cut 4 pass 1")
+    == ["After bar 3, 1st time only: jump back to bar 1.", "After bar 4: ignore the D.C. and stop."]
+  expect marks("1 |: 2-3 [1,3 4 :| [2 5 :| [4 6", "cut 1 through 3 pass 1")[0]
+    == "Start at bar 4 (ending 1,3)."
+  expect marks("1 Segno 2-4 D.S.", "cut 1") == ["Start at bar 2 (Segno)."]
+  expect marks("1 Segno 2-4 D.S.", "cut 1-2 pass 1") == ["Start at bar 3."]
+}
+
 test "a rest is recounted, and never entered or left in the middle" {
   music = "1-16\npart Tuba\n1-4 rest 5-12 13-16"
   expect marks(music, "cut 7-9") == ["In the rest at 5-12: count 5 bars instead of 8."]
