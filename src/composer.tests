@@ -3,6 +3,7 @@
 
 import random { Rng }
 
+// Bars go by their place on the page, counted from 1, whatever is printed on them.
 pub data Bars { first: Int, last: Int }
 
 // `endings` has one item for each pass, or none. Passes may share an ending.
@@ -12,13 +13,23 @@ pub data Section { body: Bars, times: Int, endings: List<Bars>, last_bar: Int, b
 pub data Back { is_da_capo: Bool, goal: Goal, from: Int, through: Int, with_repeats: Bool }
 pub type Goal = plain | fine | coda
 
-// `blocks` splits the bars into the runs that are written as one word.
-pub data Music { sections: List<Section>, blocks: List<Bars>, rests: List<Bars> }
+pub data Music {
+  sections: List<Section> = [],
+  blocks: List<Bars> = [],  // the runs of bars that are written as one word
+  rests: List<Bars> = [],
+  names: List<Text> = [],  // what's printed on each bar
+  next_number: Int,
+}
 
 pub fn Bars.has(self, bar: Int) -> Bool { @first <= bar <= @last }
 
-fn Music.add_bars(edit self, edit rng: Rng, count: Int) -> Bars {
-  first = (@blocks.last()?.last else 0) + 1
+pub fn Music.name(self, bar: Int) -> Text { @names[bar - 1] }
+
+fn Music.add_bars(edit self, edit rng: Rng, count: Int, number: Int, letter: Str) -> Bars {
+  first = @names.size + 1
+  for offset in 0..count { @names.push("{number + offset}{letter}") }
+  @next_number = max(@next_number, number + count)
+
   var next = first
   while next < first + count {
     block = Bars { first: next, last: rng.between(next, first + count - 1) }
@@ -31,20 +42,30 @@ fn Music.add_bars(edit self, edit rng: Rng, count: Int) -> Bars {
 }
 
 pub fn Music.add_plain(edit self, edit rng: Rng, count: Int) {
-  body = @add_bars(edit rng, count)
+  body = @add_bars(edit rng, count, @next_number, "")
   @sections.push(Section { body, times: 1, endings: [], last_bar: body.last })
 }
 
 fn Music.add_section(edit self, edit rng: Rng) {
   size = rng.between(1, 5)
-  body = @add_bars(edit rng, size)
-  times = rng.between(1, 3)
+  body = @add_bars(edit rng, size, @next_number, "")
+  times = rng.between(1, 4)
   var endings = List<Bars>()
   if times > 1 and rng.chance(0.5) {
+    // Lettered endings all begin at the same number, and others just count on.
+    is_lettered = rng.chance(0.5)
+    after_body = @next_number
     for pass in 1..=times {
-      is_shared = 1 < pass < times and rng.chance(0.5)
-      count = rng.between(1, 2)
-      endings.push(if is_shared { endings[0] } else { @add_bars(edit rng, count) })
+      if 1 < pass < times and rng.chance(0.5) {
+        endings.push(endings[rng.below(endings.size)])
+        continue
+      }
+
+      count = rng.between(1, 3)
+      letter = if is_lettered { "abcd"[pass - 1..pass] } else { "" }
+      number = if is_lettered { after_body } else { @next_number }
+      ending = @add_bars(edit rng, count, number, letter)
+      endings.push(ending)
     }
   }
 
@@ -52,7 +73,8 @@ fn Music.add_section(edit self, edit rng: Rng) {
 }
 
 pub fn compose(edit rng: Rng) -> Music {
-  var music = Music { sections: [], blocks: [], rests: [] }, fresh = 0
+  first_numbers = [1, 0, rng.between(2, 200), 4_294_967_000]
+  var music = Music { next_number: first_numbers[rng.below(4)] }, fresh = 0
   for at in 0..rng.between(1, 5) {
     music.add_section(edit rng)
     if rng.chance(0.65) { continue }
@@ -104,14 +126,22 @@ pub fn Music.played(self) -> List<Int> {
   bars
 }
 
+pub fn Music.range(self, bars: Bars) -> Text {
+  if bars.first == bars.last { @name(bars.first) } else { "{@name(bars.first)}-{@name(bars.last)}" }
+}
+
 fn Music.words(self, bars: Bars) -> Text {
   var text = ""
   for block in @blocks.filter(block => bars.has(block.first)) {
     text.add(if @rests.has(block) { " rest" } else { "" })
-    text.add(" {block.first}-{block.last}")
+    text.add(" {@range(block)}")
   }
 
   text
+}
+
+pub fn Section.passes_of(self, ending: Bars) -> Text {
+  [1, 2, 3, 4].filter(pass => @endings.get(pass - 1) == ending).map(pass => "{pass}").join(",")
 }
 
 fn Music.section_words(self, section: Section) -> Text {
@@ -121,8 +151,7 @@ fn Music.section_words(self, section: Section) -> Text {
 
   for index, ending in section.endings {
     if section.endings[..index].has(ending) { continue }
-    passes = [1, 2, 3].filter(pass => section.endings.get(pass - 1) == ending)
-    text.add(" [{passes.map(pass => "{pass}").join(",")}{@words(ending)}")
+    text.add(" [{section.passes_of(ending)}{@words(ending)}")
     if ending.last != section.last_bar { text.add(" :|") }
   }
 

@@ -1,7 +1,7 @@
 // A player for tests, who reads a made-up part and the words that were pencilled into it. They know
 // nothing of the cuts, and share no code with the program.
 
-import ./composer { Back, Bars, Music, Section }
+import ./composer { Back, Music, Section }
 
 // `times` is empty if it always applies.
 type Note { is_after: Bool, bar: Int, times: List<Int>, action: Text, times_used: Int = 0 }
@@ -10,15 +10,20 @@ fn number(word: Str) -> Int {
   word[..word.skip(0, ascii_set("0123456789"))].to_int() else panic("no number in {word}")
 }
 
+fn word_after(phrase: Str, lead: Str) -> Text? {
+  rest = try phrase.cut_text(lead).1
+  rest.cut(' ').0.trim_suffix(".")
+}
+
 // Returns the bar that a phrase names. A rest has to be named whole, and a bar can't be in one.
 fn named_bar(music: Music, phrase: Str) -> Int {
-  if phrase.cut_text("the rest at ").1 is some(range) {
-    (first, last) = range.cut('-')
-    expect music.rests.has(Bars { first: number(first), last: number(last else first) })
-    return number(first)
+  if word_after(phrase, "the rest at ") is some(range) {
+    return music.rests.first_where(rest => music.range(rest) == range)?.first
+      else panic("no such rest in {phrase}")
   }
 
-  bar = number(phrase.cut_text("bar ").1 else panic("no bar in {phrase}"))
+  name = word_after(phrase, "bar ") else panic("no bar in {phrase}")
+  bar = (music.names.find(name) else panic("no such bar in {phrase}")) + 1
   expect not music.rests.any(rest => rest.has(bar))
   bar
 }
@@ -27,9 +32,8 @@ fn named_bar(music: Music, phrase: Str) -> Int {
 fn signs_at(music: Music, bar: Int) -> List<Text> {
   var signs = List<Text>()
   for section in music.sections {
-    passes = [1, 2, 3].filter(pass => section.endings.get(pass - 1)?.first == bar)
-    if not passes.is_empty() {
-      signs.push("ending {passes.map(pass => "{pass}").join(",")}")
+    if section.endings.first_where(ending => ending.first == bar) is some(ending) {
+      signs.push("ending {section.passes_of(ending)}")
     }
 
     back = section.back else continue
@@ -142,7 +146,7 @@ fn Player.go_back(edit self, music: Music, at: Int, sign: Str) {
   if music.sections[at].back?.with_repeats == true { @passes_done.clear() }
 }
 
-// What's heard of a bar: its number, or for any bar of a rest, minus the rest's first number.
+// What's heard of a bar: its place, or for any bar of a rest, minus the rest's first place.
 pub fn sound(music: Music, bar: Int) -> Int {
   if music.rests.first_where(rest => rest.has(bar)) is some(rest) { -rest.first } else { bar }
 }

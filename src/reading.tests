@@ -50,7 +50,7 @@ test "a made-up part unfolds as its form says" (seed: u64) {
   for _ in 0..20 {
     music = composer.compose(edit rng)
     oboe = Unfolded(notation.parse("part Oboe\n{music.notation()}").parts[0])
-    expect oboe.bar_names().map(bar => Int(bar.number)) == music.played()
+    expect oboe.bar_names().map(bar => "{bar}") == music.played().map(bar => music.name(bar))
     expect oboe.length() == music.played().size
   }
 }

@@ -108,7 +108,7 @@ type Request { first: Int, last: Int, is_refused: Bool, line: Text, heading: Tex
 
 fn counted(bars: Int) -> Text { bars.with_noun("bar", "bars") }
 
-fn request_of(edit rng: Rng, score: [Int]) -> Request {
+fn request_of(edit rng: Rng, score: [Text]) -> Request {
   pass = List.filled_by(score.size, at => score[..at + 1].count(bar => bar == score[at]))
   first = rng.below(score.size)
   reach = if rng.chance(0.6) { 4 } else { 20 }
@@ -138,7 +138,7 @@ fn refused_line(orchestra: Ensemble, wanted: [Cut]) -> Int? {
 
 fn rehearse(edit rng: Rng) {
   parts = orchestra_of(edit rng)
-  score = parts[0].played()
+  score = parts[0].played().map(bar => parts[0].name(bar))
   var requests = List<Request>()
   for _ in 0..rng.between(0, 4) { requests.push(request_of(edit rng, score)) }
 
