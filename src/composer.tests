@@ -9,7 +9,7 @@ pub data Bars { first: Int, last: Int }
 // `endings` has one item for each pass, or none. Passes may share an ending.
 pub data Section { body: Bars, times: Int, endings: List<Bars>, last_bar: Int, back: Back? = none }
 
-// A D.C. or D.S. that plays the sections `from` to `through` again.
+// A D.C. or D.S. that goes back to the bar `from`, and plays on to the bar `through`.
 pub data Back { is_da_capo: Bool, goal: Goal, from: Int, through: Int, with_repeats: Bool }
 pub type Goal = plain | fine | coda
 
@@ -72,28 +72,58 @@ fn Music.add_section(edit self, edit rng: Rng) {
   @sections.push(Section { body, times, endings, last_bar: (endings.last() else body).last })
 }
 
-pub fn compose(edit rng: Rng) -> Music {
-  first_numbers = [1, 0, rng.between(2, 200), 4_294_967_000]
-  var music = Music { next_number: first_numbers[rng.below(4)] }, fresh = 0
-  for at in 0..rng.between(1, 5) {
-    music.add_section(edit rng)
-    if rng.chance(0.65) { continue }
+// Returns the blocks that a Segno can stand before, or a Fine or a To Coda after: all but those in
+// an ending that has a :|.
+fn Music.open_blocks(self) -> List<Bars> {
+  closed = @sections.flat_map(section => {
+    section.endings.filter(ending => ending.last != section.last_bar)
+  })
 
-    // Its Segno, Fine or To Coda comes after any earlier return.
-    is_da_capo = rng.chance(0.5)
-    from = if is_da_capo { 0 } else { rng.between(fresh, at) }
-    goal = Goal.all[rng.below(3)]
-    through = if goal is :plain { at } else { rng.between(max(from, fresh), at) }
-    music.sections[at].back = Back {
-      is_da_capo,
-      goal,
-      from,
-      through,
-      with_repeats: rng.chance(0.4),
+  @blocks.filter(block => not closed.any(ending => ending.has(block.first)))
+}
+
+// Makes up a return for the end of the last section. It takes the nearest sign of each kind, so it
+// either shares the one that's in use, or has its own after the last return that used that one.
+fn Music.add_back(edit self, edit rng: Rng) {
+  var segnos = List<Int>(), to_codas = List<Int>(), fines = List<Int>()
+  for block in @open_blocks() {
+    segnos.push(block.first)
+    to_codas.push(block.last)
+    fines.push(block.last)
+  }
+
+  for section in @sections {
+    back = section.back else continue
+    if not back.is_da_capo {
+      segnos.retain(bar => bar == back.from or bar > section.last_bar)
     }
 
-    fresh = at + 1
-    if goal is :fine { break }
+    if back.goal is :coda {
+      to_codas.retain(bar => bar == back.through or bar > section.last_bar)
+    }
+  }
+
+  is_da_capo = rng.chance(0.4)
+  from = if is_da_capo { 1 } else { segnos[rng.below(segnos.size)] }
+  goal = Goal.all[rng.below(3)]
+  exits = match goal {
+    :plain => fines.filter(bar => bar == @names.size)
+    :fine => fines.filter(bar => bar >= from)
+    :coda => to_codas.filter(bar => bar >= from)
+  }
+
+  through = exits[rng.below(exits.size)]
+  with_repeats = rng.chance(0.4)
+  @sections[@sections.size - 1].back = Back { is_da_capo, goal, from, through, with_repeats }
+}
+
+pub fn compose(edit rng: Rng) -> Music {
+  first_numbers = [1, 0, rng.between(2, 200), 4_294_967_000]
+  var music = Music { next_number: first_numbers[rng.below(4)] }
+  for _ in 0..rng.between(1, 5) {
+    music.add_section(edit rng)
+    if rng.chance(0.45) { music.add_back(edit rng) }
+    if music.final_goal() is some(:fine) { break }
   }
 
   if music.final_goal() is some(:coda) { music.add_section(edit rng) }
@@ -117,10 +147,15 @@ fn Section.played(self, with_repeats: Bool) -> List<Int> {
 
 pub fn Music.played(self) -> List<Int> {
   var bars = List<Int>()
-  for section in @sections {
+  for at, section in @sections {
     bars += section.played(true)
     back = section.back else continue
-    for again in @sections[back.from..back.through + 1] { bars += again.played(back.with_repeats) }
+
+    // It joins a repeat on its first pass, and leaves one on its last.
+    again = @sections[..at + 1].flat_map(each => each.played(back.with_repeats))
+    first = again.find(back.from) else panic("the Segno is played")
+    last = again.find_last_where(bar => bar == back.through) else panic("the exit is played")
+    bars.extend(again[first..last + 1])
   }
 
   bars
@@ -131,10 +166,14 @@ pub fn Music.range(self, bars: Bars) -> Text {
 }
 
 fn Music.words(self, bars: Bars) -> Text {
+  backs = @sections.filter_map(section => section.back)
   var text = ""
   for block in @blocks.filter(block => bars.has(block.first)) {
+    if backs.any(back => not back.is_da_capo and back.from == block.first) { text.add(" Segno") }
     text.add(if @rests.has(block) { " rest" } else { "" })
     text.add(" {@range(block)}")
+    if backs.any(back => back.goal is :fine and back.through == block.last) { text.add(" Fine") }
+    if backs.any(back => back.goal is :coda and back.through == block.last) { text.add(" To Coda") }
   }
 
   text
@@ -159,13 +198,9 @@ fn Music.section_words(self, section: Section) -> Text {
 }
 
 pub fn Music.notation(self) -> Text {
-  backs = @sections.filter_map(section => section.back)
   var text = ""
-  for at, section in @sections {
-    if backs.any(back => not back.is_da_capo and back.from == at) { text.add(" Segno") }
+  for section in @sections {
     text.add(@section_words(section))
-    if backs.any(back => back.goal is :fine and back.through == at) { text.add(" Fine") }
-    if backs.any(back => back.goal is :coda and back.through == at) { text.add(" To Coda") }
     back = section.back else continue
     text.add(if back.is_da_capo { " D.C." } else { " D.S." })
     if back.goal is not :plain { text.add(" al {back.goal.name}") }

@@ -37,7 +37,7 @@ fn signs_at(music: Music, bar: Int) -> List<Text> {
     }
 
     back = section.back else continue
-    if not back.is_da_capo and music.sections[back.from].body.first == bar { signs.push("Segno") }
+    if not back.is_da_capo and back.from == bar { signs.push("Segno") }
     if back.goal is :coda and section.last_bar + 1 == bar { signs.push("Coda") }
   }
 
@@ -118,6 +118,13 @@ fn Player.read_print(self, music: Music, at: Int, bar: Int) -> (Text, Int) {
   }
 
   goes_round = done < section.times - 1
+
+  // A Fine or a To Coda in a repeat's body waits for the last pass.
+  if active is some(back) and back.through == bar and not (goes_round and section.body.has(bar)) {
+    if back.goal is :fine { return ("Fine", 0) }
+    if back.goal is :coda { return ("To Coda", music.sections[latest].last_bar + 1) }
+  }
+
   if bar == section.body.last and not section.endings.is_empty() {
     return (if goes_round { "repeat" } else { "" }, section.endings[done].first)
   }
@@ -128,13 +135,8 @@ fn Player.read_print(self, music: Music, at: Int, bar: Int) -> (Text, Int) {
   }
 
   if section.endings.is_empty() and goes_round { return ("repeat", section.body.first) }
-  if active is some(back) and back.through == at {
-    if back.goal is :fine { return ("Fine", 0) }
-    if back.goal is :coda { return ("To Coda", music.sections[latest].last_bar + 1) }
-  }
-
   if section.back is some(back) and not @returns_taken.has(at) {
-    return (if back.is_da_capo { "D.C." } else { "D.S." }, music.sections[back.from].body.first)
+    return (if back.is_da_capo { "D.C." } else { "D.S." }, back.from)
   }
 
   ("", if at + 1 < music.sections.size { bar + 1 } else { 0 })

@@ -54,3 +54,31 @@ test "a made-up part unfolds as its form says" (seed: u64) {
     expect oboe.length() == music.played().size
   }
 }
+
+// A change to the composer could stop it making one of these, and no other test would notice.
+test "the made-up parts include the rarer forms" {
+  var rng = random.new(1), seen = Set<Text>()
+  for _ in 0..300 {
+    music = composer.compose(edit rng)
+    if music.name(1) != "1" { seen.add("another first bar") }
+    if music.names.any(name => name.ends_with("b")) { seen.add("letters") }
+
+    var signs = List<(Text, Int)>()
+    for back in music.sections.filter_map(section => section.back) {
+      if not back.is_da_capo { signs.push(("segno", back.from)) }
+      if back.goal is not :plain { signs.push((back.goal.name, back.through)) }
+    }
+
+    for (sign, bar) in signs {
+      if signs.count(other => other == (sign, bar)) > 1 { seen.add("shared {sign}") }
+      for section in music.sections.filter(each => each.times > 1) {
+        if section.body.first < bar < section.body.last { seen.add("{sign} in a repeat") }
+        if section.endings.last()?.has(bar) == true { seen.add("{sign} in an ending") }
+      }
+    }
+  }
+
+  expect seen.keys().sorted().join(", ")
+    == "another first bar, coda in a repeat, coda in an ending, fine in a repeat, "
+      + "fine in an ending, letters, segno in a repeat, segno in an ending, shared coda, shared segno"
+}
