@@ -1,6 +1,6 @@
 // Unfolded parts, and the check that they agree in length.
 
-import ./part { Bar, BarName, Part }
+import ./part { Bar, BarName, Part, bars_of, is_named, size_of }
 import ./reading
 
 // A part, and its passages in playing order.
@@ -9,11 +9,6 @@ pub data Unfolded { part: Part, order: List<Size> }
 pub fn Unfolded.new(take part: Part) -> Unfolded {
   order = reading.unfold(part)
   Unfolded { part, order }
-}
-
-spec fn size_of(part: Part, at: Int) -> Int {
-  passage = part.passages.get(at) else return 0
-  passage.last.number - passage.first.number + 1
 }
 
 pub spec fn bars_played(unfolded: Unfolded) -> Int {
@@ -28,6 +23,7 @@ pub fn Unfolded.length(self) -> Int {
 }
 
 pub fn Unfolded.bars(self) -> List<Bar> {
+  claim result == bars_of(@part, @order)
   claim result.size == bars_played(self)
 
   var bars = List<Bar>()
@@ -38,7 +34,12 @@ pub fn Unfolded.bars(self) -> List<Bar> {
   bars
 }
 
-pub fn Unfolded.bar_names(self) -> List<BarName> { @bars().map(bar => @part.bar_name(bar)) }
+pub fn Unfolded.bar_names(self) -> List<BarName> {
+  claim result.size == bars_of(@part, @order).size
+  claim every at, name in result { is_named(@part, bars_of(@part, @order)[at], name) }
+
+  @bars().map(bar => @part.bar_name(bar))
+}
 
 pub data Length { name: Text, bars: Int }
 pub data Disagreement { score: Length, others: List<Length> }

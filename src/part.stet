@@ -53,7 +53,29 @@ pub data Return { kind: ReturnKind, to: Size, until: Until, with_repeats: Bool }
 
 pub data Part { name: Text, passages: List<Passage>, repeats: List<Repeat> }
 
-pub fn Part.bar_name(self, bar: Bar) -> BarName { @passages[bar.passage].bar_name(bar.offset) }
+pub spec fn size_of(part: Part, at: Int) -> Int {
+  passage = part.passages.get(at) else return 0
+  passage.last.number - passage.first.number + 1
+}
+
+// Every bar of these passages, one passage after another.
+pub spec fn bars_of(part: Part, order: [Size]) -> [Bar] {
+  order.flat_map(passage => {
+    range_list(0, size_of(part, passage)).map(offset => Bar { passage, offset })
+  })
+}
+
+// The bars of a passage are numbered on from its first, and have its letter.
+pub spec fn is_named(part: Part, bar: Bar, name: BarName) -> Bool {
+  passage = part.passages.get(bar.passage) else return false
+  name.number == passage.first.number + bar.offset and name.letter == passage.first.letter
+}
+
+pub fn Part.bar_name(self, bar: Bar) -> BarName {
+  claim is_named(self, bar, result)
+
+  @passages[bar.passage].bar_name(bar.offset)
+}
 
 pub fn range_text(first: BarName, last: BarName) -> Text {
   if first == last { "{first}" } else { "{first}-{last}" }
