@@ -2,11 +2,15 @@
 
 import ./part { Bar, BarName, Part, bars_of, is_named, size_of }
 import ./reading
+import ./signs
 
 // A part, and its passages in playing order.
-pub data Unfolded { part: Part, order: List<Size> }
+pub type Unfolded { pub readonly part: Part, pub readonly order: List<Size> }
+  claim signs.leads_through(@part, @order, none)
 
 pub fn Unfolded.new(take part: Part) -> Unfolded {
+  claim result.part == old part
+
   order = reading.unfold(part)
   Unfolded { part, order }
 }

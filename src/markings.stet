@@ -3,8 +3,9 @@
 
 import ./part { Bar, Part }
 import ./passes
-import ./reading { Memory, Sign }
+import ./reading { Memory }
 import ./route { Visit }
+import ./signs { Sign }
 
 // `time` is 1 when the player first comes to the spot. It counts what they really play, since they
 // can't tell that a pass they never played has gone by.

@@ -1,15 +1,7 @@
 // How a player reads the printed signs. Unfolding a part is reading it from start to finish.
 
 import ./part { Part, Repeat, Return }
-
-// The printed sign that decides where a player goes after a passage.
-pub type Sign =
-  | no_sign
-  | repeat(Size)
-  | ending(is_last: Bool)
-  | return_sign(after: Size, Return)
-  | to_coda
-  | fine
+import ./signs { Sign }
 
 // `to` is the next passage, or none if the player stops.
 pub data Turn { sign: Sign, to: Size? }
@@ -19,12 +11,25 @@ pub type Memory {
   times_back: Map<Size, Int> = Map(),  // by the repeat's index
   returns_taken: Set<Size> = Set(),    // by the passage that the sign follows
   latest_return: (Size, Return)? = none,
+  pub readonly taken: ProofOnly<List<Sign>> = proof_only([]),
 }
+  claim every index: Size {
+    (@times_back.get(index) else 0) == signs.times_back(@taken, index)
+  }
+  claim every at: Size { @returns_taken.has(at) == signs.has_returned(@taken, at) }
+  claim @latest_return == signs.latest_return(@taken)
 
-pub fn Memory.new() -> Memory { Memory {} }
+pub fn Memory.new() -> Memory {
+  claim result.taken == []
+
+  Memory {}
+}
 
 // Returns what the print says to do after the passage `at`.
 pub fn Memory.turn(self, part: Part, at: Size) -> Turn {
+  claim result.sign == signs.sign_due(part, @taken, at)
+  claim result.to == signs.way_on(part, @taken, at)
+
   passage = part.passages[at]
   index = passage.repeat else return @exit(at) else @way_on(part, at)
   repeat = part.repeats[index]
@@ -71,9 +76,12 @@ fn Memory.way_on(self, part: Part, at: Size) -> Turn {
   Turn { sign: :no_sign, to: if at + 1 < part.passages.size { at + 1 } else { none } }
 }
 
-pub fn Memory.remember(edit self, taken: Sign) {
-  match taken {
-    :repeat(index) => @times_back.increment(index)
+pub fn Memory.remember(edit self, obeyed: Sign) {
+  claim @taken == signs.after_taking(old @taken, obeyed)
+
+  @taken = proof_only(signs.after_taking(@taken, obeyed))
+  match obeyed {
+    :repeat(index) => @times_back.get_or_insert(index, 0) += 1
     :return_sign(after, sign) => {
       @returns_taken.add(after)
       @latest_return = (after, sign)
@@ -85,8 +93,13 @@ pub fn Memory.remember(edit self, taken: Sign) {
 
 // Returns the part's passages in playing order.
 pub fn unfold(part: Part) -> List<Size> {
+  claim signs.leads_through(part, result, none)
+
   var order = List<Size>(), memory = Memory(), next: Size? = 0
   while next is some(at) {
+    invariant memory.taken == signs.taken_along(part, order)
+    invariant signs.leads_through(part, order, next)
+
     order.push(at)
     turn = memory.turn(part, at)
     memory.remember(turn.sign)
