@@ -1,7 +1,7 @@
 // Translates the bars that a part has to play into pencil marks. We follow a player along the
 // route, and make a mark wherever the print alone would lead them off it.
 
-import ./part { Bar, Part }
+import ./part { Bar, Part, size_of }
 import ./passes
 import ./reading { Memory }
 import ./route { Visit }
@@ -25,34 +25,90 @@ pub data Markings {
 }
 
 // Says that a player who obeys the marks, and the print wherever there's no mark, makes exactly
-// these visits and then stops. `printed` is what the print tells them after each one.
-pub spec fn leads_along(
-  marks: Markings,
-  part: Part,
-  visits: [Visit],
-  printed: [Direction],
-) -> Bool {
+// these visits and then stops.
+pub spec fn leads_along(marks: Markings, part: Part, visits: [Visit]) -> Bool {
   spots = visits.map(visit => visit.spot)
-  spots.first() == marks.start and printed.size == visits.size and every at in 0..visits.size {
+  spots.first() == marks.start and every at in 0..visits.size {
     is_counted(marks.recounts, part, visits[at], passes.pass_at(spots, at))
-      and way_after(marks.jumps, spots[at], passes.pass_at(spots, at), printed[at])
-        == spots.get(at + 1)
+      and is_led_on(
+        marks.jumps.get(Occasion { spot: spots[at], time: passes.pass_at(spots, at) }),
+        part,
+        taken_by(part, spots[..at], spots[at]),
+        spots[at],
+        spots.get(at + 1),
+      )
   }
 }
 
-spec fn is_counted(recounts: Map<Occasion, Int>, part: Part, visit: Visit, time: Int) -> Bool {
-  passage = part.passages.get(visit.spot.passage) else return false
-  as_printed = if passage.is_rest { passage.last.number - passage.first.number + 1 } else { 1 }
-  visit.bars == (recounts.get(Occasion { spot: visit.spot, time }) else as_printed)
+// How many bars a spot lasts in the print.
+spec fn as_printed(part: Part, spot: Bar) -> Int {
+  if part.passages.get(spot.passage)?.is_rest == true { size_of(part, spot.passage) } else { 1 }
 }
 
-spec fn way_after(jumps: Map<Occasion, Jump>, spot: Bar, time: Int, printed: Direction) -> Bar? {
-  if jumps.get(Occasion { spot, time }) is some(jump) { jump.to } else { printed.to }
+spec fn is_counted(recounts: Map<Occasion, Int>, part: Part, visit: Visit, time: Int) -> Bool {
+  visit.bars
+    == (recounts.get(Occasion { spot: visit.spot, time }) else as_printed(part, visit.spot))
+}
+
+// Either the print leads to `next` and there's no mark, or it doesn't and a mark does. A mark also
+// has to be right about the sign that it overrules, since the player is told whether to take that.
+spec fn is_led_on(mark: Jump?, part: Part, taken: [Sign], spot: Bar, next: Bar?) -> Bool {
+  jump = mark else return print_leads(part, taken, spot, next)
+  jump.to == next
+    and jump.instead_of.to != next
+    and is_direction(part, taken, spot, next, jump.instead_of)
+}
+
+spec fn is_before_sign(part: Part, spot: Bar) -> Bool {
+  spot.offset + as_printed(part, spot) == size_of(part, spot.passage)
+}
+
+// Whether the print leads from a spot to `to`, for a player who has taken these signs.
+spec fn print_leads(part: Part, taken: [Sign], spot: Bar, to: Bar?) -> Bool {
+  if not is_before_sign(part, spot) {
+    return to is some(bar) and bar.passage == spot.passage and bar.offset == spot.offset + 1
+  }
+
+  way = signs.way_on(part, taken, spot.passage)
+  if to is some(bar) { way == bar.passage and bar.offset == 0 } else { way is none }
+}
+
+// Whether going on to `next` is going back into the bars that the sign after a spot replays.
+spec fn takes_sign(part: Part, taken: [Sign], spot: Bar, next: Bar?) -> Bool {
+  is_before_sign(part, spot)
+    and signs.way_on(part, taken, spot.passage) is some(start)
+    and next is some(bar)
+    and start <= bar.passage <= spot.passage
+}
+
+spec fn is_direction(part: Part, taken: [Sign], spot: Bar, next: Bar?, said: Direction) -> Bool {
+  sign: Sign = if is_before_sign(part, spot) {
+    signs.sign_due(part, taken, spot.passage)
+  } else {
+    :no_sign
+  }
+
+  said.sign == sign
+    and print_leads(part, taken, spot, said.to)
+    and said.is_taken == takes_sign(part, taken, spot, next)
+}
+
+// The signs that a player takes who comes by these spots, and goes on to `next`.
+spec fn taken_by(part: Part, spots: [Bar], next: Bar?) -> [Sign] {
+  last = spots.last() else return []
+  before = taken_by(part, spots[..spots.size - 1], last)
+  if not takes_sign(part, before, last, next) { return before }
+  signs.after_taking(before, signs.sign_due(part, before, last.passage))
 }
 
 pub fn translate(part: Part, visits: [Visit]) -> Markings {
   require visits.size > 0
-  claim leads_along(result, part, visits, directions(part, visits.map(visit => visit.spot)))
+  claim leads_along(result, part, visits)
+
+  // The sheet relies on this to say "every time", or to leave the time out.
+  claim every spot: Bar {
+    (result.times_visited.get(spot) else 0) == visits.count(visit => visit.spot == spot)
+  }
 
   spots = visits.map(visit => visit.spot)
   times = passes.number(spots)
@@ -67,7 +123,16 @@ pub fn translate(part: Part, visits: [Visit]) -> Markings {
 
     invariant every done in 0..at { is_counted(recounts, part, visits[done], times[done]) }
     invariant every done in 0..at {
-      way_after(jumps, spots[done], times[done], printed[done]) == spots.get(done + 1)
+      jumps.get(Occasion { spot: spots[done], time: times[done] })
+        == if printed[done].to == spots.get(done + 1) {
+          none
+        } else {
+          Jump { to: spots.get(done + 1), instead_of: printed[done] }
+        }
+    }
+
+    invariant every spot: Bar {
+      (times_visited.get(spot) else 0) == spots[..at].count(each => each == spot)
     }
 
     occasion = Occasion { spot: visit.spot, time: times[at] }
@@ -84,9 +149,29 @@ pub fn translate(part: Part, visits: [Visit]) -> Markings {
 // They remember only the signs that they took, and not those that were ignored or jumped over.
 pub fn directions(part: Part, spots: [Bar]) -> List<Direction> {
   claim result.size == spots.size
+  claim every at in 0..spots.size {
+    is_direction(
+      part,
+      taken_by(part, spots[..at], spots[at]),
+      spots[at],
+      spots.get(at + 1),
+      result[at],
+    )
+  }
 
   var found = List<Direction>(), memory = Memory()
   for at, spot in spots {
+    invariant found.size == at and memory.taken == taken_by(part, spots[..at], spots.get(at))
+    invariant every done in 0..at {
+      is_direction(
+        part,
+        taken_by(part, spots[..done], spots[done]),
+        spots[done],
+        spots.get(done + 1),
+        found[done],
+      )
+    }
+
     if route.ends_passage(part, spot) {
       turn = memory.turn(part, spot.passage)
       to = turn.to.map(passage => Bar { passage, offset: 0 })

@@ -51,12 +51,7 @@ pub fn make(orchestra: Ensemble, wanted: [Cut]) -> Plan {
 }
 
 fn mark(unfolded: Unfolded, kept: [Size]) -> Markings {
-  claim markings.leads_along(
-    result,
-    unfolded.part,
-    route_of(unfolded, kept),
-    markings.directions(unfolded.part, route_of(unfolded, kept).map(visit => visit.spot)),
-  )
+  claim markings.leads_along(result, unfolded.part, route_of(unfolded, kept))
 
   markings.translate(unfolded.part, route_of(unfolded, kept))
 }
