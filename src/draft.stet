@@ -43,6 +43,34 @@ pub type Draft {
   goal: Goal = :plain,               // of the previous symbol, if that was a return sign
   highest: Map<Char?, u32> = Map(),  // the highest bar number so far with each letter
 }
+  claim part.is_sound(@passages, @repeats)
+  claim is_sound_stage(@stage, @passages, @repeats)
+  claim @has_return or every passage in @passages { passage.return_sign is none }
+  claim every passage in @passages {
+    @highest.get(passage.first.letter) is some(number) and passage.last.number <= number
+  }
+
+// The open repeat comes after the finished ones, and its endings come in order after its body.
+spec fn is_sound_stage(stage: Stage, passages: [Passage], repeats: [Repeat]) -> Bool {
+  match stage {
+    :outside => true
+    :in_body(start) => start <= passages.size and is_free_from(start, passages, repeats)
+    :in_ending(start, endings) | :between_endings(start, endings) => is_free_from(
+      start, passages, repeats,
+    )
+      and endings.first() is some(first)
+      and endings.last() is some(last)
+      and start < first.start
+      and last.start <= passages.size
+      and every ending in endings { first.start <= ending.start <= last.start }
+  }
+}
+
+// Whether the passages from `start` on have no repeat and no return yet.
+spec fn is_free_from(start: Int, passages: [Passage], repeats: [Repeat]) -> Bool {
+  (every repeat in repeats { part.end_of(repeat) <= start })
+    and every at, passage in passages { at < start or passage.return_sign is none }
+}
 
 pub fn Draft.new(name: Str, line: Int) -> Draft { Draft { name, line } }
 
@@ -70,18 +98,18 @@ pub fn Draft.add(edit self, symbol: Symbol, line: Int) {
 
 pub fn Draft.finish(take self) -> Part {
   if @passages.is_empty() { fail @mistake("this part has no bars") }
-  if @stage is :in_ending(_, endings) {
-    @require_bars_since(endings[endings.size - 1].start, "an ending")
+  @leave_repeat()
+  for repeat in @repeats {
+    if repeat.endings.last() is some(start) { @require_bars_since(start, "an ending") }
   }
 
-  @leave_repeat()
   if @passages[@passages.size - 1].return_sign?.until is some(:to_coda(_)) {
     fail if @goal is :al_coda { @misplaced_coda() } else { @mistake("the Coda has no bars") }
   }
 
   for landmark in [@segno, @fine, @to_coda] { @require_used(landmark) }
 
-  Part { name: @name, passages: @passages, repeats: @repeats }
+  Part(@name, @passages, @repeats)
 }
 
 fn Draft.mistake(self, message: Str) -> Mistake {
@@ -116,6 +144,8 @@ fn Draft.start_repeat(edit self) {
 }
 
 fn Draft.end_repeat(edit self, times: Pass?) {
+  proved require @stage is not :between_endings(_, _)
+
   if @stage is :in_ending(start, endings) {
     if times is not none {
       fail @mistake("the endings give the number of passes, so write :| alone")
@@ -177,6 +207,12 @@ fn Draft.leave_repeat(edit self) {
 }
 
 fn Draft.ending_of_each_pass(self, endings: [Ending]) -> List<Size> {
+  claim if succeeds {
+    result.size > 0
+      and result.last() == endings.last()?.start
+      and every start in result { endings.any(ending => ending.start == start) }
+  }
+
   place = "the endings at bar {@passages[endings[0].start].first}"
   if endings.size < 2 { fail @mistake("{place} need a :| and a second ending") }
 
@@ -197,7 +233,23 @@ fn Draft.ending_of_each_pass(self, endings: [Ending]) -> List<Size> {
 
 // The repeat covers the passages from its start up to `end`.
 fn Draft.add_repeat(edit self, take repeat: Repeat, end: Size) {
-  for index in repeat.start..end { @passages[index].repeat = @repeats.size }
+  proved require part.is_sound_repeat(repeat) and is_free_from(repeat.start, @passages, @repeats)
+  proved require part.end_of(repeat) == end <= @passages.size
+
+  for index in repeat.start..end {
+    invariant @passages.size == (old @passages).size
+    invariant every at, passage in old @passages {
+      @passages[at]
+        == if repeat.start <= at < index {
+          Passage { ..passage, repeat: @repeats.size }
+        } else {
+          passage
+        }
+    }
+
+    @passages[index].repeat = @repeats.size
+  }
+
   @repeats.push(repeat)
   @stage = :outside
 }

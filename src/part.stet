@@ -51,7 +51,73 @@ pub type Until = play_through | fine(Size) | to_coda(Size)
 
 pub data Return { kind: ReturnKind, to: Size, until: Until, with_repeats: Bool }
 
-pub data Part { name: Text, passages: List<Passage>, repeats: List<Repeat> }
+pub type Part {
+  pub readonly name: Text,
+  pub readonly passages: List<Passage>,
+  pub readonly repeats: List<Repeat>,
+}
+  claim is_sound(@passages, @repeats) and is_complete(@passages, @repeats)
+
+pub fn Part.new(take name: Text, take passages: List<Passage>, take repeats: List<Repeat>) -> Part {
+  proved require is_sound(passages, repeats) and is_complete(passages, repeats)
+
+  Part { name, passages, repeats }
+}
+
+// What holds of a part, and of the beginning of one that's still being read.
+pub spec fn is_sound(passages: [Passage], repeats: [Repeat]) -> Bool {
+  numbers_rise(passages)
+    and (every repeat in repeats { is_sound_repeat(repeat) and end_of(repeat) <= passages.size })
+    and (every at, passage in passages {
+      is_in_its_repeat(passage, at, repeats) and returns_back(passage, at)
+    })
+}
+
+// There's a bar to start at, and one in each last ending and each coda.
+pub spec fn is_complete(passages: [Passage], repeats: [Repeat]) -> Bool {
+  last = passages.last() else return false
+  last.return_sign?.until is not some(:to_coda(_))
+    and every repeat in repeats { repeat.endings.size == 0 or end_of(repeat) < passages.size }
+}
+
+// So no two bars have the same name.
+spec fn numbers_rise(passages: [Passage]) -> Bool {
+  every later in 0..passages.size, earlier in 0..later {
+    passages[earlier].first.letter != passages[later].first.letter
+      or passages[earlier].last.number < passages[later].first.number
+  }
+}
+
+// The passage that the last pass leaves a repeat for, which is its last ending if it has endings.
+pub spec fn end_of(repeat: Repeat) -> Int {
+  if repeat.endings.last() is some(start) { start } else { repeat.body_end + 1 }
+}
+
+pub spec fn is_sound_repeat(repeat: Repeat) -> Bool {
+  repeat.start <= repeat.body_end
+    and repeat.times >= 1
+    and (repeat.endings.size == 0 or repeat.endings.size == repeat.times)
+    and every start in repeat.endings { repeat.body_end < start <= end_of(repeat) }
+}
+
+// A passage names the repeat that it lies in, and so repeats don't overlap. A return can follow a
+// repeat's last passage, but no other.
+spec fn is_in_its_repeat(passage: Passage, at: Int, repeats: [Repeat]) -> Bool {
+  (if passage.repeat is some(index) { index < repeats.size } else { true })
+    and every index, repeat in repeats {
+      (passage.repeat == index) == (repeat.start <= at < end_of(repeat))
+        and (passage.return_sign is none or not (repeat.start <= at < end_of(repeat) - 1))
+    }
+}
+
+// A return goes back, and its Fine or To Coda is in the bars that it plays again.
+spec fn returns_back(passage: Passage, at: Int) -> Bool {
+  sign = passage.return_sign else return true
+  match sign.until {
+    :play_through => sign.to <= at
+    :fine(exit) | :to_coda(exit) => sign.to <= exit <= at
+  }
+}
 
 pub spec fn size_of(part: Part, at: Int) -> Int {
   passage = part.passages.get(at) else return 0
