@@ -1,5 +1,7 @@
 // How a player reads the printed signs. Unfolding a part is reading it from start to finish.
 
+part proofs/reading
+
 import ./part { Part, Repeat, Return }
 import ./signs { Sign }
 
@@ -93,15 +95,26 @@ pub fn Memory.remember(edit self, obeyed: Sign) {
 
 // Returns the part's passages in playing order.
 pub fn unfold(part: Part) -> List<Size> {
+  claim terminates
+  claim never panics
   claim signs.leads_through(part, result, none)
 
   var order = List<Size>(), memory = Memory(), next: Size? = 0
   while next is some(at) {
     invariant memory.taken == signs.taken_along(part, order)
     invariant signs.leads_through(part, order, next)
+    invariant (next else 0) < part.passages.size and fits(part, memory.taken)
+    invariant every index: Size { signs.times_back(memory.taken, index) <= order.size }
+    decreases (
+      returns_left(part, memory.taken),
+      page_left(part, next),
+      laps_left(part, memory.taken, next),
+      part.passages.size - (next else 0),
+    )
 
     order.push(at)
     turn = memory.turn(part, at)
+    proof turn_makes_progress(part, memory.taken, at, turn.to)
     memory.remember(turn.sign)
     next = turn.to
   }
