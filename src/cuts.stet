@@ -122,6 +122,7 @@ pub spec fn is_what_remains(kept: [Size], length: Int, spans: [Span]) -> Bool {
 // Returns the positions that are still played, in order. Cuts may overlap.
 pub fn kept_positions(length: Size, spans: [Span]) -> List<Size> {
   claim is_what_remains(result, length, spans)
+  claim if spans.size == 0 { result == range_list(0, length) }
 
   var kept = List<Size>()
   for at in 0..length {

@@ -7,6 +7,7 @@ import ./signs
 // A part, and its passages in playing order.
 pub type Unfolded { pub readonly part: Part, pub readonly order: List<Size> }
   claim signs.leads_through(@part, @order, none)
+  claim @order.size > 0 and every at in @order { at < @part.passages.size }
 
 pub fn Unfolded.new(take part: Part) -> Unfolded {
   claim result.part == old part

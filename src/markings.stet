@@ -1,10 +1,12 @@
 // Translates the bars that a part has to play into pencil marks. We follow a player along the
 // route, and make a mark wherever the print alone would lead them off it.
 
-import ./part { Bar, Part, size_of }
+part proofs/markings
+
+import ./part { Bar, Part, first_bars, size_of }
 import ./passes
 import ./reading { Memory }
-import ./route { Visit }
+import ./route { Visit, as_printed }
 import ./signs { Sign }
 
 // `time` is 1 when the player first comes to the spot. It counts what they really play, since they
@@ -38,11 +40,6 @@ pub spec fn leads_along(marks: Markings, part: Part, visits: [Visit]) -> Bool {
         spots.get(at + 1),
       )
   }
-}
-
-// How many bars a spot lasts in the print.
-spec fn as_printed(part: Part, spot: Bar) -> Int {
-  if part.passages.get(spot.passage)?.is_rest == true { size_of(part, spot.passage) } else { 1 }
 }
 
 spec fn is_counted(recounts: Map<Occasion, Int>, part: Part, visit: Visit, time: Int) -> Bool {
@@ -101,9 +98,38 @@ spec fn taken_by(part: Part, spots: [Bar], next: Bar?) -> [Sign] {
   signs.after_taking(before, signs.sign_due(part, before, last.passage))
 }
 
+// Whether the print alone leads a player along these spots, from the top of the page to `next`.
+spec fn is_walked(part: Part, spots: [Bar], next: Bar?) -> Bool {
+  last = spots.last() else return next == Bar { passage: 0, offset: 0 }
+  before = spots[..spots.size - 1]
+  is_walked(part, before, last) and print_leads(part, taken_by(part, before, last), last, next)
+}
+
+pub spec fn follows_print(part: Part, visits: [Visit]) -> Bool {
+  is_walked(part, visits.map(visit => visit.spot), none)
+    and every visit in visits { visit.bars == as_printed(part, visit.spot) }
+}
+
+pub spec fn is_blank(marks: Markings) -> Bool {
+  marks.start == Bar { passage: 0, offset: 0 }
+    and marks.jumps.size == 0
+    and marks.recounts.size == 0
+}
+
+// Reading a part bar by bar agrees with unfolding it passage by passage.
+pub proof fn uncut_route_follows_print(part: Part, order: [Size], visits: [Visit]) {
+  require signs.leads_through(part, order, none)
+  require every at in order { at < part.passages.size }
+  require route.is_whole(part, order, visits)
+  claim follows_print(part, visits)
+
+  order_is_walked(part, order, none)
+}
+
 pub fn translate(part: Part, visits: [Visit]) -> Markings {
   require visits.size > 0
   claim leads_along(result, part, visits)
+  claim if follows_print(part, visits) { is_blank(result) }
 
   // The sheet relies on this to say "every time", or to leave the time out.
   claim every spot: Bar {
@@ -113,6 +139,7 @@ pub fn translate(part: Part, visits: [Visit]) -> Markings {
   spots = visits.map(visit => visit.spot)
   times = passes.number(spots)
   printed = directions(part, spots)
+  proof each_step_is_walked(part, spots, none)
   var jumps = Map<Occasion, Jump>(), recounts = Map<Occasion, Int>()
   var times_visited = Map<Bar, Int>()
   for at, visit in visits {
@@ -134,6 +161,8 @@ pub fn translate(part: Part, visits: [Visit]) -> Markings {
     invariant every spot: Bar {
       (times_visited.get(spot) else 0) == spots[..at].count(each => each == spot)
     }
+
+    invariant if follows_print(part, visits) { jumps.size == 0 and recounts.size == 0 }
 
     occasion = Occasion { spot: visit.spot, time: times[at] }
     next: Bar? = spots.get(at + 1)

@@ -124,11 +124,13 @@ pub spec fn size_of(part: Part, at: Int) -> Int {
   passage.last.number - passage.first.number + 1
 }
 
+pub spec fn first_bars(passage: Size, count: Size) -> [Bar] {
+  range_list(0, count).map(offset => Bar { passage, offset })
+}
+
 // Every bar of these passages, one passage after another.
 pub spec fn bars_of(part: Part, order: [Size]) -> [Bar] {
-  order.flat_map(passage => {
-    range_list(0, size_of(part, passage)).map(offset => Bar { passage, offset })
-  })
+  order.flat_map(passage => first_bars(passage, size_of(part, passage)))
 }
 
 // The bars of a passage are numbered on from its first, and have its letter.

@@ -37,6 +37,11 @@ pub fn make(orchestra: Ensemble, wanted: [Cut]) -> Plan {
     }
   }
 
+  // With no cuts, there's nothing to mark in any part.
+  claim if wanted.size == 0 {
+    succeeds and every marks in result.markings { markings.is_blank(marks) }
+  }
+
   timeline = Timeline(orchestra.parts[0].bar_names())
   var spans = List<Span>()
   for cut in wanted { spans.push(timeline.locate(cut)) }
@@ -50,8 +55,13 @@ pub fn make(orchestra: Ensemble, wanted: [Cut]) -> Plan {
   Plan { spans, kept, markings: orchestra.parts.map(each => mark(each, kept)) }
 }
 
+spec fn is_uncut(unfolded: Unfolded, kept: [Size]) -> Bool {
+  kept == range_list(0, ensemble.bars_played(unfolded))
+}
+
 fn mark(unfolded: Unfolded, kept: [Size]) -> Markings {
   claim markings.leads_along(result, unfolded.part, route_of(unfolded, kept))
+  claim if is_uncut(unfolded, kept) { markings.is_blank(result) }
 
   markings.translate(unfolded.part, route_of(unfolded, kept))
 }
@@ -59,7 +69,15 @@ fn mark(unfolded: Unfolded, kept: [Size]) -> Markings {
 fn route_of(unfolded: Unfolded, kept: [Size]) -> List<Visit> {
   claim route.bar_by_bar(result)
     == kept.map(at => route.spot_of(unfolded.part, unfolded.bars()[at]))
+  claim if is_uncut(unfolded, kept) { markings.follows_print(unfolded.part, result) }
 
   bars = unfolded.bars()
-  route.visits(unfolded.part, kept.map(at => bars[at]))
+  played = kept.map(at => bars[at])
+  visits = route.visits(unfolded.part, played)
+  prove if is_uncut(unfolded, kept) { markings.follows_print(unfolded.part, visits) } by {
+    prove played == bars
+    markings.uncut_route_follows_print(unfolded.part, unfolded.order, visits)
+  }
+
+  visits
 }

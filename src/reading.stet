@@ -98,6 +98,7 @@ pub fn unfold(part: Part) -> List<Size> {
   claim terminates
   claim never panics
   claim signs.leads_through(part, result, none)
+  claim every at in result { at < part.passages.size }
 
   var order = List<Size>(), memory = Memory(), next: Size? = 0
   while next is some(at) {

@@ -1,7 +1,9 @@
 // A player's route through a part. They can only jump between spots: a spot is a played bar, or a
 // whole long rest, which goes by its first bar.
 
-import ./part { Bar, Part }
+part proofs/route
+
+import ./part { Bar, Part, bars_of, first_bars, size_of }
 
 // One stay at a spot. `bars` is 1 for a played bar, and the number to count for a rest.
 pub data Visit { spot: Bar, bars: Int }
@@ -18,6 +20,11 @@ pub fn spot_of(part: Part, bar: Bar) -> Bar {
   claim part.passages[bar.passage].is_rest or result == bar
 
   if part.passages[bar.passage].is_rest { Bar { ..bar, offset: 0 } } else { bar }
+}
+
+// How many bars a spot lasts in the print.
+pub spec fn as_printed(part: Part, spot: Bar) -> Int {
+  if part.passages.get(spot.passage)?.is_rest == true { size_of(part, spot.passage) } else { 1 }
 }
 
 pub fn printed_count(part: Part, spot: Bar) -> Int {
@@ -42,15 +49,41 @@ pub spec fn bar_by_bar(route: [Visit]) -> [Bar] {
   bar_by_bar(route[..route.size - 1]) + range_list(0, last.bars).map(_ => last.spot)
 }
 
+pub spec fn spot_count(part: Part, passage: Size) -> Int {
+  if part.passages.get(passage)?.is_rest == true { 1 } else { size_of(part, passage) }
+}
+
+pub spec fn spots_of(part: Part, order: [Size]) -> [Bar] {
+  order.flat_map(passage => first_bars(passage, spot_count(part, passage)))
+}
+
+// Whether a route visits every spot of these passages, each for as long as it's printed.
+pub spec fn is_whole(part: Part, order: [Size], route: [Visit]) -> Bool {
+  route.map(visit => visit.spot) == spots_of(part, order)
+    and every visit in route { visit.bars == as_printed(part, visit.spot) }
+}
+
 // A visit to a rest lasts while the bars move forward in it, so a cut inside it needs no jump.
 pub fn visits(part: Part, bars: [Bar]) -> List<Visit> {
   claim bar_by_bar(result) == bars.map(bar => spot_of(part, bar))
   claim every visit in result { is_playable(part, visit) }
+  claim every order: List<Size> {
+    if bars == bars_of(part, order) { is_whole(part, order, result) }
+  } by {
+    whole_passages(part, order)
+  }
 
   var route = List<Visit>()
   for at, bar in bars {
     invariant bar_by_bar(route) == bars[..at].map(each => spot_of(part, each))
     invariant every visit in route { is_playable(part, visit) }
+    invariant if is_unbroken(part, bars) {
+      route.map(visit => visit.spot) == bars[..at].filter(each => is_spot(part, each))
+        and (every index in 0..route.size - 1 {
+          route[index].bars == as_printed(part, route[index].spot)
+        })
+        and (at == 0 or route.size > 0 and is_counted_up_to(route[route.size - 1], bars[at - 1]))
+    }
 
     spot = spot_of(part, bar)
     if at > 0 and route[route.size - 1].spot == spot and bars[at - 1].offset < bar.offset {
