@@ -30,6 +30,10 @@ fn Cut.mistake(self, message: Str) -> Mistake { Mistake { line: @line, message }
 // The score's bars in playing order, each with its pass.
 pub type Timeline { pub readonly bars: List<BarName>, pub readonly passes: List<Int> }
   claim @passes.size == @bars.size
+  claim every later in 0..@bars.size, earlier in 0..later {
+    if @bars[earlier] == @bars[later] { @passes[earlier] < @passes[later] }
+  }
+
   claim every at in 0..@bars.size { @passes[at] == passes.pass_at(@bars, at) }
 
 pub fn Timeline.new(take bars: List<BarName>) -> Timeline {
@@ -62,8 +66,15 @@ pub spec fn spares_earlier_passes(cut: Cut, bars: [BarName], span: Span) -> Bool
   }
 }
 
+pub spec fn is_sensible(cut: Cut, bars: [BarName], span: Span) -> Bool {
+  is_found_at(cut, bars, span) and spares_earlier_passes(cut, bars, span)
+}
+
 fn Timeline.position(self, place: Place, cut: Cut) -> Size {
   claim if succeeds { names(place, @bars, result) }
+  claim every at in 0..@bars.size {
+    if names(place, @bars, at) { succeeds and result == at }
+  }
 
   times = @bars.count(bar => bar == place.bar)
   if times == 0 { fail cut.mistake("the score has no bar {place.bar}") }
@@ -83,6 +94,9 @@ fn Timeline.position(self, place: Place, cut: Cut) -> Size {
 pub fn Timeline.locate(self, cut: Cut) -> Span {
   claim if succeeds { is_found_at(cut, @bars, result) }
   claim if succeeds { spares_earlier_passes(cut, @bars, result) }
+  claim every span: Span {
+    if is_sensible(cut, @bars, span) { succeeds and result == span }
+  }
 
   first = @position(cut.from, cut)
   last = @position(cut.through, cut)

@@ -139,6 +139,13 @@ pub spec fn is_named(part: Part, bar: Bar, name: BarName) -> Bool {
   name.number == passage.first.number + bar.offset and name.letter == passage.first.letter
 }
 
+// So a name in a cut or an instruction can only mean one bar.
+pub proof fn names_differ(part: Part, one: Bar, other: Bar, name: BarName) {
+  require one.offset < size_of(part, one.passage) and other.offset < size_of(part, other.passage)
+  require is_named(part, one, name) and is_named(part, other, name)
+  claim one == other
+}
+
 pub fn Part.bar_name(self, bar: Bar) -> BarName {
   claim is_named(self, bar, result)
 

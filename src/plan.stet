@@ -3,6 +3,8 @@
 import ./cuts { Cut, Span, Timeline }
 import ./ensemble { Ensemble, Unfolded }
 import ./markings { Markings }
+import ./part { BarName }
+import ./passes
 import ./route { Visit }
 import ./words { Mistake }
 
@@ -10,6 +12,12 @@ pub data Plan {
   spans: List<Span>,         // one for each cut
   kept: List<Size>,          // the positions in playing order that everyone still plays
   markings: List<Markings>,  // one for each part
+}
+
+spec fn are_sensible(wanted: [Cut], bars: [BarName], spans: [Span]) -> Bool {
+  spans.size == wanted.size
+    and (every index, cut in wanted { cuts.is_sensible(cut, bars, spans[index]) })
+    and any at in 0..bars.size { not spans.any(span => span.first <= at <= span.last) }
 }
 
 pub fn make(orchestra: Ensemble, wanted: [Cut]) -> Plan {
@@ -35,6 +43,19 @@ pub fn make(orchestra: Ensemble, wanted: [Cut]) -> Plan {
     result.markings.size == orchestra.parts.size and every index in 0..orchestra.parts.size {
       result.markings[index] == mark(orchestra.parts[index], result.kept)
     }
+  }
+
+  // Cuts on the second pass, or a later one, leave the whole first pass intact.
+  claim if succeeds
+      and wanted.all(cut => (cut.from.pass else 1) > 1 and cut.through.pass == cut.from.pass) {
+    every at in 0..orchestra.parts[0].bar_names().size {
+      if passes.pass_at(orchestra.parts[0].bar_names(), at) == 1 { result.kept.has(at) }
+    }
+  }
+
+  // Cuts that make sense are accepted, so long as they leave a bar to play.
+  claim every meant: List<Span> {
+    if are_sensible(wanted, orchestra.parts[0].bar_names(), meant) { succeeds }
   }
 
   // With no cuts, there's nothing to mark in any part.
@@ -69,6 +90,7 @@ fn mark(unfolded: Unfolded, kept: [Size]) -> Markings {
 fn route_of(unfolded: Unfolded, kept: [Size]) -> List<Visit> {
   claim route.bar_by_bar(result)
     == kept.map(at => route.spot_of(unfolded.part, unfolded.bars()[at]))
+  claim every visit in result { route.is_playable(unfolded.part, visit) }
   claim if is_uncut(unfolded, kept) { markings.follows_print(unfolded.part, result) }
 
   bars = unfolded.bars()

@@ -9,7 +9,7 @@ import ./part { Bar, Part, bars_of, first_bars, size_of }
 pub data Visit { spot: Bar, bars: Int }
 
 // Only a rest can last more than a bar, and it's always entered at its beginning.
-spec fn is_playable(part: Part, visit: Visit) -> Bool {
+pub spec fn is_playable(part: Part, visit: Visit) -> Bool {
   passage = part.passages.get(visit.spot.passage) else return false
   if passage.is_rest { visit.spot.offset == 0 and visit.bars >= 1 } else { visit.bars == 1 }
 }
