@@ -25,6 +25,10 @@ pub fn Bars.has(self, bar: Int) -> Bool { @first <= bar <= @last }
 
 pub fn Music.name(self, bar: Int) -> Text { @names[bar - 1] }
 
+pub fn Music.bar_called(self, name: Str) -> Int {
+  (@names.find(name) else panic("there is no bar {name}")) + 1
+}
+
 fn Music.add_bars(edit self, edit rng: Rng, count: Int, number: Int, letter: Str) -> Bars {
   first = @names.size + 1
   for offset in 0..count { @names.push("{number + offset}{letter}") }

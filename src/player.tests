@@ -22,8 +22,7 @@ fn named_bar(music: Music, phrase: Str) -> Int {
       else panic("no such rest in {phrase}")
   }
 
-  name = word_after(phrase, "bar ") else panic("no bar in {phrase}")
-  bar = (music.names.find(name) else panic("no such bar in {phrase}")) + 1
+  bar = music.bar_called(word_after(phrase, "bar ") else panic("no bar in {phrase}"))
   expect not music.rests.any(rest => rest.has(bar))
   bar
 }
