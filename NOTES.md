@@ -22,7 +22,8 @@
 ## Other rules
 - Words of the notation may be in upper or lower case, and a range may use an en dash.
 - A part may begin at any bar number, such as 0 for an upbeat. After that, a number that's skipped
-  or used twice is refused. A bar number has to fit in 32 bits.
+  or used twice is refused. Bars with different letters may share a number, and a run of bars with
+  one letter can't skip one. A bar number has to fit in 32 bits.
 - Two parts can't have the same name.
 - Repeats don't nest, and only a part's first repeat may leave out its `|:`. A number of passes has
   to fit in 16 bits.

@@ -130,6 +130,14 @@ fn Draft.add_bars(edit self, first: BarName, last: BarName, is_rest: Bool) {
     fail @mistake("bar {Int(number) + 1} is missing before {range}")
   }
 
+  // Another ending may already have used the number that's skipped here.
+  if @passages.last()?.last is some(before)
+      and before.letter is some(letter)
+      and first.letter == letter
+      and Int(first.number) > Int(before.number) + 1 {
+    fail @mistake("bar {Int(before.number) + 1}{letter} is missing before {range}")
+  }
+
   @highest[first.letter] = last.number
   @passages.push(Passage { first, last, is_rest })
 }

@@ -31,6 +31,11 @@ test "bar numbers neither repeat nor skip" {
   expect music_refusal("1-8a") == "both ends of 1-8a need the same letter"
 }
 
+test "a longer ending doesn't hide a bar that's skipped in another" {
+  expect music_refusal("1 [1 2a-5a :| [2 2b 4b 6") == "bar 3b is missing before 4b"
+  expect music_refusal("1 [1 2a-5a :| [2 2b 3b 6 |: 7 [1 8a :| [2 8b") == "accepted"
+}
+
 test "a word that isn't a bar number is refused" {
   word = each("x", "-", "1-", "-1", "+1", "1-2-3", "1ab", "1č")
   expect music_refusal(word) == "2: can't read \"{word}\""
