@@ -245,7 +245,6 @@ fn Draft.add_repeat(edit self, take repeat: Repeat, end: Size) {
   proved require part.end_of(repeat) == end <= @passages.size
 
   for index in repeat.start..end {
-    invariant @passages.size == (old @passages).size
     invariant every at, passage in old @passages {
       @passages[at]
         == if repeat.start <= at < index {

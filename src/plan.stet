@@ -97,6 +97,7 @@ fn route_of(unfolded: Unfolded, kept: [Size]) -> List<Visit> {
   played = kept.map(at => bars[at])
   visits = route.visits(unfolded.part, played)
   prove if is_uncut(unfolded, kept) { markings.follows_print(unfolded.part, visits) } by {
+    // With nothing cut, the route is made of whole passages.
     prove played == bars
     markings.uncut_route_follows_print(unfolded.part, unfolded.order, visits)
   }

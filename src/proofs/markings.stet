@@ -28,10 +28,7 @@ proof fn passage_is_walked(part: Part, before: [Bar], passage: Size, offset: Siz
   claim is_walked(part, spots, Bar { passage, offset })
   claim taken_by(part, spots, Bar { passage, offset }) == taken_by(part, before, top_of(passage))
 
-  if offset > 0 {
-    passage_is_walked(part, before, passage, offset - 1)
-    prove spots[..spots.size - 1] == before + first_bars(passage, offset - 1)
-  }
+  if offset > 0 { passage_is_walked(part, before, passage, offset - 1) }
 }
 
 proof fn order_is_walked(part: Part, order: [Size], next: Size?) {

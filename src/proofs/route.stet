@@ -41,10 +41,6 @@ proof fn whole_passages(part: Part, order: [Size]) {
   if order.last() is some(passage) {
     earlier = order[..order.size - 1]
     whole_passages(part, earlier)
-    prove bars_of(part, order)
-      == bars_of(part, earlier) + first_bars(passage, size_of(part, passage))
-    prove spots_of(part, order)
-      == spots_of(part, earlier) + first_bars(passage, spot_count(part, passage))
     if size_of(part, passage) > 0 { spots_in_passage(part, passage, size_of(part, passage)) }
   }
 }
