@@ -87,22 +87,41 @@ doesn't count as taking any sign, and every later sign that it affects gets its 
 
 ## What's proved and what's tested
 
-Proved, for every run that gets as far as an answer:
+The proofs begin with a part as the program has understood it, and end with the marks before they're
+put into words. They take the meaning of each printed sign from src/signs.stet, which states the rules
+of NOTES.md apart from the code that follows them.
+
+Proved, for every part that's accepted:
+- Its repeats don't overlap, each sign leads to a bar of the part, and no two bars have the same name.
+- Unfolding it ends, and can only crash by running out of memory.
+- Its playing order is the one that its signs give. That has every bar of each stretch that's played,
+  under its printed number.
+
+Proved, for every run that doesn't crash:
 - Parts are accepted for cutting exactly when their unfolded lengths all agree.
+- Cuts are accepted if each names a stretch of the score and spares earlier passes, and a bar is left.
 - A cut that's accepted begins and ends at the bars and passes that it names. If both ends are on the
-  same pass, it takes out no bar on an earlier pass.
+  same pass, it takes out no bar on an earlier pass. So cuts that each lie on one later pass leave the
+  score's whole first pass intact.
 - Every part keeps the same positions in its playing order: all those that are in no cut, in order.
 - A player who obeys the marks, and the printed signs where there's no mark, plays just those bars and
   then stops. They enter a long rest only as a whole, and count just the bars that are left of it.
-  This takes the program's own reading of the printed signs as given.
+- Each jump that they meet is needed, and is right about the sign that it overrules.
+- With no cuts, no part gets any marks.
 
 Only tested:
-- Reading the notation and the printed signs, and so unfolding and bar numbering. Besides the examples, made-up
-  parts are compared with an order that's worked out another way.
-- The wording. A separate test player reads the printed instructions for random parts and cuts, and has
-  to play the right bars and need every instruction.
-- That sensible cuts are accepted, that mistakes are refused with their line, and that the report of
-  lengths names each part that differs.
+- Reading the notation: that each bar and sign is put where it was written, and that mistakes are
+  refused with their line. Made-up parts are compared with an order that's worked out another way, which
+  also tests src/signs.stet. They have lettered bars, any first number, signs inside repeats and last
+  endings, and returns that share a sign. With a sign left out, moved or doubled, each has to be refused,
+  or else play all of its bars and obey all of its signs.
+- The wording of the marks. A separate test player reads the printed instructions for random parts and
+  cuts, and has to play the right bars, need every instruction, and find each sign that one names. The
+  size of each cut and the number of bars that are left are checked too.
+- What `pencil order` prints, and that the report of lengths names just the parts that differ.
+- Reading the file, printing and the exit codes.
+
+Outside unfolding, indexes and arithmetic are checked as the program runs, so a bug there would stop it.
 
 Only lengths are compared, so two slips in one part that cancel out aren't noticed. 100 parts of 100,000
 bars with 1,000 cuts take about two seconds, and memory grows by about 130 bytes for each bar of the
