@@ -102,6 +102,14 @@ test "a Fine or a To Coda can't open an ending" {
   expect music_refusal("|: 1 [1 2 :| [2 3 Fine 4 D.C. al Fine") == "accepted"
 }
 
+test "nor can it open a last ending that begins with a repeat" {
+  expect music_refusal("|: 1 [1 2 :| [2 |: Fine 3 :| 4 D.C. al Fine")
+    == "Fine needs a bar before it in this ending"
+  expect music_refusal("|: 1 [1 2 :| [2 |: To Coda 3 :| 4 D.C. al Coda Coda 5")
+    == "To Coda needs a bar before it in this ending"
+  expect music_refusal("|: 1 [1 2 :| [2 |: 3 Fine :| 4 D.C. al Fine") == "accepted"
+}
+
 test "reads each form of cut" {
   piece = parse("cut 3\npart A\n1-9\ncut 4-5a pass 2\nCut 4 pass 1 through 9 # to the end")
   expect piece.cuts.map(cut => "{cut.line}: {cut}")
