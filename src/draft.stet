@@ -45,6 +45,9 @@ pub type Draft {
 }
   claim part.is_sound(@passages, @repeats)
   claim is_sound_stage(@stage, @passages, @repeats)
+  claim is_well_placed(@segno, @stage, @passages, @repeats)
+  claim is_well_placed(@fine, @stage, @passages, @repeats)
+  claim is_well_placed(@to_coda, @stage, @passages, @repeats)
   claim @has_return or every passage in @passages { passage.return_sign is none }
   claim every passage in @passages {
     @highest.get(passage.first.letter) is some(number) and passage.last.number <= number
@@ -63,6 +66,22 @@ spec fn is_sound_stage(stage: Stage, passages: [Passage], repeats: [Repeat]) -> 
       and start < first.start
       and last.start <= passages.size
       and every ending in endings { first.start <= ending.start <= last.start }
+  }
+}
+
+// A landmark isn't in an ending that has a :|, whether its repeat is finished or still open.
+spec fn is_well_placed(
+  landmark: Landmark?,
+  stage: Stage,
+  passages: [Passage],
+  repeats: [Repeat],
+) -> Bool {
+  at = landmark?.passage else return true
+  at <= passages.size and not part.is_in_earlier_ending(at, repeats) and match stage {
+    :outside | :in_body(_) => true
+    :in_ending(_, endings) =>
+      endings.all(ending => at < ending.start) or endings.all(ending => at >= ending.start)
+    :between_endings(_, endings) => endings.all(ending => at < ending.start)
   }
 }
 
@@ -243,6 +262,9 @@ fn Draft.ending_of_each_pass(self, endings: [Ending]) -> List<Size> {
 fn Draft.add_repeat(edit self, take repeat: Repeat, end: Size) {
   proved require part.is_sound_repeat(repeat) and is_free_from(repeat.start, @passages, @repeats)
   proved require part.end_of(repeat) == end <= @passages.size
+  proved require every landmark in [@segno, @fine, @to_coda] {
+    if landmark is some(sign) { not (repeat.body_end < sign.passage < end) }
+  }
 
   for index in repeat.start..end {
     invariant every at, passage in old @passages {

@@ -79,6 +79,36 @@ test "a sign that's left out, moved or doubled is refused or obeyed" (seed: u64)
   }
 }
 
+// Each * stands for a bar. Where a form ends with [2, the next one is inside that last ending.
+const forms: List<Text> = ["*", "|: * :|", "|: * [1 * :| [2", "|: * [1,3 * :| [2 * :| [4", "* D.C."]
+
+fn numbered(music: Str) -> List<Text> {
+  var symbols = symbols_of(music), bars = 0
+  for edit symbol in symbols {
+    if symbol == "*" {
+      bars += 1
+      symbol = "{bars}"
+    }
+  }
+
+  symbols
+}
+
+test "wherever a Segno, a Fine or a To Coda stands among other signs, it's refused or obeyed" {
+  (sign, back) = each(("Segno", "D.S."), ("Fine", "D.C. al fine"), ("To Coda", "D.C. al coda"))
+  tail = "{back}{each("", " with repeats")}{if sign == "To Coda" { " Coda *" } else { "" }}"
+  for first in forms {
+    for second in forms {
+      for third in forms {
+        symbols = numbered("{first} {second} {third} * {tail}")
+        for at in 0..=symbols.size {
+          expect_refused_or_obeyed(symbols[..at] + [sign] + symbols[at..])
+        }
+      }
+    }
+  }
+}
+
 test "a mistake is reported on the line that shows it" {
   lines = "part Oboe\n1\n|:\n2\n[1\n3\n:|\n[2\n4\nTo Coda\n5".lines()
   at = each(1..=lines.size)

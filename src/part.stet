@@ -69,7 +69,9 @@ pub spec fn is_sound(passages: [Passage], repeats: [Repeat]) -> Bool {
   numbers_rise(passages)
     and (every repeat in repeats { is_sound_repeat(repeat) and end_of(repeat) <= passages.size })
     and (every at, passage in passages {
-      is_in_its_repeat(passage, at, repeats) and returns_back(passage, at)
+      is_in_its_repeat(passage, at, repeats)
+        and returns_back(passage, at)
+        and avoids_earlier_endings(passage, repeats)
     })
 }
 
@@ -116,6 +118,21 @@ spec fn returns_back(passage: Passage, at: Int) -> Bool {
   match sign.until {
     :play_through => sign.to <= at
     :fine(exit) | :to_coda(exit) => sign.to <= exit <= at
+  }
+}
+
+// Whether a passage is in an ending that has a :|, which a repeat's last pass doesn't play.
+pub spec fn is_in_earlier_ending(at: Int, repeats: [Repeat]) -> Bool {
+  repeats.any(repeat => repeat.body_end < at < end_of(repeat))
+}
+
+// A Fine or a To Coda counts on the last pass, so in an earlier ending it would never be obeyed.
+// Nor does a return lead into one.
+spec fn avoids_earlier_endings(passage: Passage, repeats: [Repeat]) -> Bool {
+  sign = passage.return_sign else return true
+  not is_in_earlier_ending(sign.to, repeats) and match sign.until {
+    :play_through => true
+    :fine(exit) | :to_coda(exit) => not is_in_earlier_ending(exit, repeats)
   }
 }
 
