@@ -295,11 +295,17 @@ fn Draft.last_passage(self, label: Str) -> Size {
 // A Fine or a To Coda goes with the passage before it, so that has to be in the same ending.
 fn Draft.exit_sign(self, previous: Landmark?, label: Str) -> Landmark {
   passage = @last_passage(label)
-  if @stage is :in_ending(_, endings) and passage < endings[endings.size - 1].start {
+  if @is_before_ending(passage) {
     fail @mistake("{label} needs a bar before it in this ending")
   }
 
   @replacement(previous, label, passage)
+}
+
+// Whether an ending has begun since the latest passage. A |: may have closed its repeat already.
+fn Draft.is_before_ending(self, latest: Size) -> Bool {
+  if @stage is :in_ending(_, endings) { return latest < endings[endings.size - 1].start }
+  @passages[latest].repeat is some(index) and latest > @repeats[index].body_end
 }
 
 // A return refers to the nearest landmark of each kind, so the previous one is out of reach now.
