@@ -36,6 +36,11 @@ test "a longer ending doesn't hide a bar that's skipped in another" {
   expect music_refusal("1 [1 2a-5a :| [2 2b 3b 6 |: 7 [1 8a :| [2 8b") == "accepted"
 }
 
+test "nor one that's skipped in the bars after the endings" {
+  expect music_refusal("1 [1 2a-5a :| [2 2b 3 5-8") == "bar 4 is missing before 5-8"
+  expect music_refusal("1 [1 2a-5a :| [2 2b 4-8") == "bar 3 is missing before 4-8"
+}
+
 test "a word that isn't a bar number is refused" {
   word = each("x", "-", "1-", "-1", "+1", "1-2-3", "1ab", "1č")
   expect music_refusal(word) == "2: can't read \"{word}\""
