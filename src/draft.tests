@@ -109,6 +109,31 @@ test "wherever a Segno, a Fine or a To Coda stands among other signs, it's refus
   }
 }
 
+fn refusal(music: Str) -> Text? {
+  _ = notation.parse("part Oboe\n{music}") catch mistake { return mistake.message }
+  none
+}
+
+test "a bar that's left out in or after a last ending is missed, however they're numbered" {
+  first_ending_to = each(2..=6)
+  letters_to = each(1..=7)
+  names = List.filled_by(7, at => if at + 2 <= letters_to { "{at + 2}b" } else { "{at + 2}" })
+  opening = "1 [1 2a-{first_ending_to}a :| [2"
+  expect refusal("{opening} {names.join(" ")}") is none
+
+  for at in 1..names.size - 1 {
+    number = at + 2
+    found = refusal("{opening} {(names[..at] + names[at + 1..]).join(" ")}")
+
+    // After a shorter last ending, the numbers may go on from the longer one.
+    if number == first_ending_to and number >= letters_to {
+      expect found is none
+    } else {
+      expect found is some(message) and message.starts_with("Oboe: bar {number}")
+    }
+  }
+}
+
 test "a mistake is reported on the line that shows it" {
   lines = "part Oboe\n1\n|:\n2\n[1\n3\n:|\n[2\n4\nTo Coda\n5".lines()
   at = each(1..=lines.size)
