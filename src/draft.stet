@@ -145,20 +145,27 @@ fn Draft.add_bars(edit self, first: BarName, last: BarName, is_rest: Bool) {
     fail @mistake("bar {first} can't come after bar {earlier}")
   }
 
-  if @highest.values().max() is some(number) and Int(first.number) > Int(number) + 1 {
-    fail @mistake("bar {Int(number) + 1} is missing before {range}")
-  }
-
-  // Another ending may already have used the number that's skipped here.
-  if @passages.last()?.last is some(before)
-      and before.letter is some(letter)
-      and first.letter == letter
-      and Int(first.number) > Int(before.number) + 1 {
-    fail @mistake("bar {Int(before.number) + 1}{letter} is missing before {range}")
-  }
+  if @skipped_before(first) is some(bar) { fail @mistake("bar {bar} is missing before {range}") }
 
   @highest[first.letter] = last.number
   @passages.push(Passage { first, last, is_rest })
+}
+
+// A bar's number may only leap ahead to go on from a longer ending, and not within a lettered run.
+fn Draft.skipped_before(self, bar: BarName) -> BarName? {
+  before = (try @passages.last()).last
+  if Int(bar.number) <= Int(before.number) + 1 { return none }
+
+  highest = @highest.values().max() else panic("each passage has added its letter")
+  if bar.letter is some(letter) and before.letter == letter {
+    BarName { ..before, number: before.number + 1 }
+  } else if bar.number <= highest {
+    BarName { number: before.number + 1 }
+  } else if bar.number - 1 > highest {
+    BarName { number: highest + 1 }
+  } else {
+    none
+  }
 }
 
 fn Draft.missing_ending(self) -> Mistake {
