@@ -73,6 +73,18 @@ test "endings that don't make sense are refused" {
     == "the last of the endings at bar 2 has to be for the last pass alone"
 }
 
+test "a mistake that only shows later is still reported on its sign's line" {
+  expect refusal("part A\n1 |: 2\n3\n4") == "2: A: the |: at bar 2 has no :|"
+  expect refusal("part A\n1 [1 2\n3\n4")
+    == "2: A: the endings at bar 2 need a :| and a second ending"
+  expect refusal("part A\n1 [1 2 :| [3 3\n4\n|: 5 :|")
+    == "2: A: the endings at bar 2 have to name each pass once, counting from 1"
+  expect refusal("part A\n1 [2 2 :|\n[1 3\n4")
+    == "3: A: the last of the endings at bar 2 has to be for the last pass alone"
+  expect refusal("part A\n1 [1 2 Fine\n3\n4 :| [2 5")
+    == "2: A: Fine can't be in an ending that's followed by :|"
+}
+
 test "a return needs the signs that it refers to" {
   expect music_refusal("D.C. 1") == "D.C. needs a bar before it"
   expect music_refusal("Fine 1") == "Fine needs a bar before it"
