@@ -50,9 +50,28 @@ fn leaps_of(symbols: [Text]) -> (Set<(Int, Int)>, Int) {
   (leaps, end)
 }
 
+fn mentions(message: Str, symbol: Str) -> Bool {
+  if is_bars(symbol) { return false }
+
+  // Any sign can come too soon, before a repeat or an ending has a bar.
+  if message.ends_with("needs at least one bar") { return true }
+  if symbol.starts_with("[") {
+    return message.contains("ending") or message.contains("repeat")
+  }
+
+  if symbol.contains("|") {
+    return message.contains(symbol[..2]) or message.contains("repeat")
+  }
+
+  symbol.lower_ascii().words().any(word => word.size >= 4 and message.lower_ascii().contains(word))
+}
+
 fn expect_refused_or_obeyed(symbols: [Text]) {
   piece = notation.parse("part Oboe\n{symbols.join("\n")}") catch mistake {
     expect 2 <= mistake.line <= symbols.size + 1
+
+    // The line has the sign that's wrong, or else the symbol that shouldn't follow it.
+    expect symbols[..mistake.line - 1].last_items(2).any(sign => mentions(mistake.message, sign))
     return
   }
 
