@@ -20,13 +20,13 @@ pub type Goal = plain | al_fine | al_coda
 type Landmark { label: Text, passage: Size, line: Int, is_used: Bool = false }
 
 // An alternate ending: the passes that take it, and its first passage.
-type Ending { passes: List<Pass>, start: Size }
+type Ending { passes: List<Pass>, start: Size, line: Int }
 
 // How far we are through a repeat. The last ending has no :|, so only the symbol after an ending's
 // bars shows whether it was the last.
 type Stage =
   | outside
-  | in_body(start: Size)
+  | in_body(start: Size, line: Int)
   | in_ending(start: Size, endings: List<Ending>)
   | between_endings(start: Size, endings: List<Ending>)
 
@@ -57,7 +57,7 @@ pub type Draft {
 spec fn is_sound_stage(stage: Stage, passages: [Passage], repeats: [Repeat]) -> Bool {
   match stage {
     :outside => true
-    :in_body(start) => start <= passages.size and is_free_from(start, passages, repeats)
+    :in_body(start, _) => start <= passages.size and is_free_from(start, passages, repeats)
     :in_ending(start, endings) | :between_endings(start, endings) => is_free_from(
       start, passages, repeats,
     )
@@ -78,7 +78,7 @@ spec fn is_well_placed(
 ) -> Bool {
   at = landmark?.passage else return true
   at <= passages.size and not part.is_in_earlier_ending(at, repeats) and match stage {
-    :outside | :in_body(_) => true
+    :outside | :in_body(_, _) => true
     :in_ending(_, endings) =>
       endings.all(ending => at < ending.start) or endings.all(ending => at >= ending.start)
     :between_endings(_, endings) => endings.all(ending => at < ending.start)
@@ -131,8 +131,11 @@ pub fn Draft.finish(take self) -> Part {
   Part(@name, @passages, @repeats)
 }
 
-fn Draft.mistake(self, message: Str) -> Mistake {
-  Mistake { line: @line, message: "{@name}: {message}" }
+fn Draft.mistake(self, message: Str) -> Mistake { @mistake_at(@line, message) }
+
+// For a sign whose mistake only shows at a later symbol.
+fn Draft.mistake_at(self, line: Int, message: Str) -> Mistake {
+  Mistake { line, message: "{@name}: {message}" }
 }
 
 fn Draft.add_bars(edit self, first: BarName, last: BarName, is_rest: Bool) {
@@ -174,7 +177,7 @@ fn Draft.missing_ending(self) -> Mistake {
 
 fn Draft.start_repeat(edit self) {
   @leave_repeat()
-  @stage = :in_body(@passages.size)
+  @stage = :in_body(@passages.size, @line)
 }
 
 fn Draft.end_repeat(edit self, times: Pass?) {
@@ -199,9 +202,9 @@ fn Draft.end_repeat(edit self, times: Pass?) {
 }
 
 fn Draft.start_ending(edit self, passes: [Pass]) {
-  ending = Ending { passes, start: @passages.size }
+  ending = Ending { passes, start: @passages.size, line: @line }
   @stage = match @stage {
-    :outside | :in_body(_) => :in_ending(@body_start(), [ending])
+    :outside | :in_body(_, _) => :in_ending(@body_start(), [ending])
     :in_ending(_, _) => fail @mistake("expected |: or :| before this ending")
     :between_endings(start, endings) => :in_ending(start, endings + [ending])
   }
@@ -210,7 +213,7 @@ fn Draft.start_ending(edit self, passes: [Pass]) {
 // Returns the first passage of the body that ends here. Only a part's first repeat may leave out
 // its |:, since players disagree about where a later one would go back to.
 fn Draft.body_start(self) -> Size {
-  start = if @stage is :in_body(at) { at } else { 0 }
+  start = if @stage is :in_body(at, _) { at } else { 0 }
   is_first = @repeats.is_empty() and not @has_return
   if @stage is :outside and not is_first { fail @mistake("this repeat needs a |:") }
   @require_bars_since(start, "a repeat")
@@ -225,9 +228,9 @@ fn Draft.require_bars_since(self, start: Size, what: Str) {
 fn Draft.leave_repeat(edit self) {
   match @stage {
     :outside => {}
-    :in_body(start) => {
+    :in_body(start, line) => {
       @require_bars_since(start, "a repeat")
-      fail @mistake("the |: at bar {@passages[start].first} has no :|")
+      fail @mistake_at(line, "the |: at bar {@passages[start].first} has no :|")
     }
     :between_endings(_, _) => fail @missing_ending()
     :in_ending(start, endings) => {
@@ -248,18 +251,20 @@ fn Draft.ending_of_each_pass(self, endings: [Ending]) -> List<Size> {
   }
 
   place = "the endings at bar {@passages[endings[0].start].first}"
-  if endings.size < 2 { fail @mistake("{place} need a :| and a second ending") }
+  if endings.size < 2 {
+    fail @mistake_at(endings[0].line, "{place} need a :| and a second ending")
+  }
 
   choices = endings.flat_map(ending => ending.passes.map(pass => (pass, ending.start))).sorted()
   for index, (pass, _) in choices {
     if pass != index + 1 {
-      fail @mistake("{place} have to name each pass once, counting from 1")
+      fail @mistake_at(endings[0].line, "{place} have to name each pass once, counting from 1")
     }
   }
 
   last = endings[endings.size - 1]
   if last.passes.size != 1 or last.passes[0] != choices.size {
-    fail @mistake("the last of {place} has to be for the last pass alone")
+    fail @mistake_at(last.line, "the last of {place} has to be for the last pass alone")
   }
 
   choices.map(((_, start)) => start)
@@ -323,7 +328,7 @@ fn Draft.replacement(self, previous: Landmark?, label: Str, passage: Size) -> La
 
 fn Draft.require_used(self, landmark: Landmark?) {
   if landmark is some(sign) and not sign.is_used {
-    fail Mistake { ..@mistake("no D.C. or D.S. refers to this {sign.label}"), line: sign.line }
+    fail @mistake_at(sign.line, "no D.C. or D.S. refers to this {sign.label}")
   }
 }
 
@@ -331,16 +336,19 @@ fn Draft.require_used(self, landmark: Landmark?) {
 fn Draft.refuse_landmarks_since(self, start: Size) {
   for landmark in [@segno, @fine, @to_coda] {
     if landmark is some(sign) and sign.passage >= start {
-      fail @mistake("{sign.label} can't be in an ending that's followed by :|")
+      fail @mistake_at(sign.line, "{sign.label} can't be in an ending that's followed by :|")
     }
   }
 }
 
 fn Draft.add_return(edit self, kind: ReturnKind, goal: Goal, with_repeats: Bool) {
   at = @last_passage(kind.label)
-  if @stage is :in_body(_) { fail @mistake("{kind.label} can't be between |: and :|") }
+  if @stage is :in_body(_, _) { fail @mistake("{kind.label} can't be between |: and :|") }
   if @stage is :in_ending(_, endings) {
     @require_bars_since(endings[endings.size - 1].start, "an ending")
+    if endings.size == 1 {
+      fail @mistake("{kind.label} can't be in a repeat's first ending")
+    }
   }
 
   @leave_repeat()

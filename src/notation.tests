@@ -105,6 +105,7 @@ test "a sign that would never be obeyed is refused" {
     == "nothing can follow \"al Fine\", as it would never be played"
   expect music_refusal("1 [1 2 Fine :| [2 3") == "Fine can't be in an ending that's followed by :|"
   expect music_refusal("|: 1 D.C. 2 :|") == "D.C. can't be between |: and :|"
+  expect music_refusal("1 [1 2 D.C. :| [2 3") == "D.C. can't be in a repeat's first ending"
   expect music_refusal("1 D.C. 2 :|") == "this repeat needs a |:"
   expect music_refusal("1 D.C. D.C.") == "this bar already has a D.C. or D.S."
 }
