@@ -23,6 +23,12 @@ test "every part needs bars and a name of its own" {
   expect refusal("part A\n1\npart A\n1") == "3: there is already a part called A"
 }
 
+test "a name is the same however its accents were typed" {
+  expect refusal("part Lesn\u{ed} roh\n1\npart Lesni\u{301} roh\n1")
+    == "3: there is already a part called Lesni\u{301} roh"
+  expect refusal("part Lesn\u{ed} roh\n1\npart Lesni roh\n1") == "accepted"
+}
+
 test "bar numbers neither repeat nor skip" {
   expect music_refusal("1-14 15a-16a 15b 17") == "accepted"
   expect music_refusal("1-8 8-12") == "bar 8 can't come after bar 8"
