@@ -1,5 +1,6 @@
 // Reads the librarian's file. README.md describes the notation.
 
+import unicode
 import ./cuts { Cut, Place }
 import ./draft { Draft, Goal, Symbol }
 import ./part { Part, Pass, ReturnKind }
@@ -17,8 +18,10 @@ pub fn parse(text: Str) -> Piece {
       if open.take() is some(done) { parts.push(done.finish()) }
 
       name = part_name(words)
-      if names.has(name) { fail words.mistake("there is already a part called {name}") }
-      names.add(name)
+      if not names.add(unicode.nfc(name)) {
+        fail words.mistake("there is already a part called {name}")
+      }
+
       open = Draft(name, words.line)
     } else if words.eat("cut") {
       if open.take() is some(done) { parts.push(done.finish()) }
