@@ -47,6 +47,11 @@ test "nor one that's skipped in the bars after the endings" {
   expect music_refusal("1 [1 2a-5a :| [2 2b 4-8") == "bar 3 is missing before 4-8"
 }
 
+test "a bar's letter may be in upper case" {
+  expect music_refusal("1-14 [1 15A-16A :| [2 15B 17") == "accepted"
+  expect music_refusal("1-14 15a 15A") == "bar 15a can't come after bar 15a"
+}
+
 test "a word that isn't a bar number is refused" {
   word = each("x", "-", "1-", "-1", "+1", "1-2-3", "1ab", "1č")
   expect music_refusal(word) == "2: can't read \"{word}\""
