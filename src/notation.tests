@@ -1,3 +1,6 @@
+import random
+import ./composer
+
 fn refusal(text: Str) -> Text {
   _ = parse(text) catch e { return "{e.line}: {e.message}" }
   "accepted"
@@ -50,6 +53,15 @@ test "nor one that's skipped in the bars after the endings" {
 test "a bar's letter may be in upper case" {
   expect music_refusal("1-14 [1 15A-16A :| [2 15B 17") == "accepted"
   expect music_refusal("1-14 15a 15A") == "bar 15a can't come after bar 15a"
+}
+
+test "a made-up part and a cut read the same in upper and lower case" (seed: u64) {
+  var rng = random.new(seed)
+  music = composer.compose(edit rng)
+  text =
+    "part 1\n{music.notation()}\ncut {music.name(1)} pass 1 through {music.name(music.names.size)}"
+  expect parse(text.upper_ascii()) == parse(text)
+  expect parse(text.lower_ascii()) == parse(text)
 }
 
 test "a word that isn't a bar number is refused" {
