@@ -54,7 +54,7 @@ pub fn Words.remainder(self) -> Text { @all[@at..].join(" ") }
 // Reads a bar such as 9 or 15a, or a range such as 9-16, and returns its first and last bars.
 pub fn Words.range(edit self) -> (BarName, BarName) {
   word = @next("a bar number")
-  plain = word.replace("–", "-")
+  plain = word.lower_ascii().replace("–", "-")
   (first, last) = plain.cut('-')
   (@bar_name(first, word), @bar_name(last else first, word))
 }
