@@ -91,6 +91,7 @@ fn route_of(unfolded: Unfolded, kept: [Size]) -> List<Visit> {
   claim route.bar_by_bar(result)
     == kept.map(at => route.spot_of(unfolded.part, unfolded.bars()[at]))
   claim every visit in result { route.is_playable(unfolded.part, visit) }
+  claim every visit in result { visit.bars <= route.as_printed(unfolded.part, visit.spot) }
   claim if is_uncut(unfolded, kept) { markings.follows_print(unfolded.part, result) }
 
   bars = unfolded.bars()

@@ -17,7 +17,7 @@ pub spec fn is_playable(part: Part, visit: Visit) -> Bool {
 pub fn spot_of(part: Part, bar: Bar) -> Bar {
   // The claims on routes call this, so it needs one of its own.
   claim result.passage == bar.passage
-  claim part.passages[bar.passage].is_rest or result == bar
+  claim result.offset == if part.passages[bar.passage].is_rest { 0 } else { bar.offset }
 
   if part.passages[bar.passage].is_rest { Bar { ..bar, offset: 0 } } else { bar }
 }
@@ -67,6 +67,12 @@ pub spec fn is_whole(part: Part, order: [Size], route: [Visit]) -> Bool {
 pub fn visits(part: Part, bars: [Bar]) -> List<Visit> {
   claim bar_by_bar(result) == bars.map(bar => spot_of(part, bar))
   claim every visit in result { is_playable(part, visit) }
+
+  // A recount never lengthens a rest, as it would if two passes through it were run together.
+  claim if every bar in bars { bar.offset < size_of(part, bar.passage) } {
+    every visit in result { visit.bars <= as_printed(part, visit.spot) }
+  }
+
   claim every order: List<Size> {
     if bars == bars_of(part, order) { is_whole(part, order, result) }
   } by {
@@ -77,6 +83,11 @@ pub fn visits(part: Part, bars: [Bar]) -> List<Visit> {
   for at, bar in bars {
     invariant bar_by_bar(route) == bars[..at].map(each => spot_of(part, each))
     invariant every visit in route { is_playable(part, visit) }
+    invariant at == 0 or route.size > 0 and route[route.size - 1].bars <= bars[at - 1].offset + 1
+    invariant if every each in bars { each.offset < size_of(part, each.passage) } {
+      every visit in route { visit.bars <= as_printed(part, visit.spot) }
+    }
+
     invariant if is_unbroken(part, bars) {
       route.map(visit => visit.spot) == bars[..at].filter(each => is_spot(part, each))
         and (every index in 0..route.size - 1 {
