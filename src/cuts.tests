@@ -35,6 +35,15 @@ test "a cut on the second pass that would reach first-pass bars has to be spelle
     == "1 2 3 4 2 6"
 }
 
+test "a range takes out the repeats and returns that are played between its ends" {
+  expect after_cuts(dance, "cut 4-5 pass 1") == "1 2 3 6"
+  expect after_cuts("1-2 To Coda 3-4 D.C. al Coda Coda 5-6", "cut 4-5") == "1 2 3 6"
+}
+
+test "a cut from one pass to another takes out any first-pass bars between them" {
+  expect after_cuts("{dance} D.C.", "cut 4 pass 2 through 2 pass 3") == "1 2 3 4 2 3 3 4 5 6"
+}
+
 test "cuts may be out of order, touch or overlap" {
   expect after_cuts("1-9", "cut 7-8\ncut 2-4\ncut 3\ncut 4-5\ncut 6") == "1 9"
 }

@@ -83,6 +83,14 @@ test "a rest is recounted, and never entered or left in the middle" {
     == ["In the rest at 5-12: count 1 bar instead of 8.", "After the rest at 5-12: jump to bar 15."]
 }
 
+// No cut is known to lead past a Fine that's due, so this route is made by hand.
+test "a Fine that's overruled is named" {
+  oboe = notation.parse("part Oboe\n1 Fine 2 D.C. al Fine").parts[0]
+  bars = [0, 1, 0, 1].map(passage => Bar { passage, offset: 0 })
+  expect instructions(oboe, markings.translate(oboe, route.visits(oboe, bars)))
+    == ["After bar 1, 2nd time only: ignore the Fine and play on to bar 2."]
+}
+
 expect times_text([1, 3], 3) == ", 1st and 3rd time only"
 
 expect [2, 4, 11, 13, 22, 111].map(n => ordinal(n))
