@@ -84,9 +84,6 @@ pub fn visits(part: Part, bars: [Bar]) -> List<Visit> {
     invariant bar_by_bar(route) == bars[..at].map(each => spot_of(part, each))
     invariant every visit in route { is_playable(part, visit) }
     invariant at == 0 or route.size > 0 and route[route.size - 1].bars <= bars[at - 1].offset + 1
-    invariant if every each in bars { each.offset < size_of(part, each.passage) } {
-      every visit in route { visit.bars <= as_printed(part, visit.spot) }
-    }
 
     invariant if is_unbroken(part, bars) {
       route.map(visit => visit.spot) == bars[..at].filter(each => is_spot(part, each))
