@@ -74,7 +74,8 @@ like. Put spaces between them. A word that begins with `#` starts a comment.
 
 Each cut has a line of its own, and names bars of the first part, which is the conductor's score. Both
 of its ends are left out. `pass 2` is the second time that a bar is played in the uncut score, and a
-bar that's only played once needs no pass.
+bar that's only played once needs no pass. A range leaves out all that's played from its first bar to
+its last, including any repeat or return between them, so check the size that the sheet gives for it.
 
 | Write | To leave out |
 |-|-|
@@ -83,7 +84,8 @@ bar that's only played once needs no pass.
 | `cut 14 pass 1 through 10 pass 2` | all that's played from the one to the other |
 
 In the output, "take the repeat, but from bar 5" counts as having taken that sign. A plain jump
-doesn't count as taking any sign, and every later sign that it affects gets its own instruction.
+doesn't count as taking any sign, and a later sign gets its own instruction if it would lead the player
+astray. NOTES.md says what they're assumed to do at a sign that has none.
 
 ## What's proved and what's tested
 
@@ -93,6 +95,7 @@ of NOTES.md apart from the code that follows them.
 
 Proved, for every part that's accepted:
 - Its repeats don't overlap, each sign leads to a bar of the part, and no two bars have the same name.
+- No return uses a Segno, a Fine or a To Coda in an ending that has a `:|`.
 - Unfolding it ends, and can only crash by running out of memory.
 - Its playing order is the one that its signs give. That has every bar of each stretch that's played,
   under its printed number.
@@ -105,7 +108,8 @@ Proved, for every run that doesn't crash:
   score's whole first pass intact.
 - Every part keeps the same positions in its playing order: all those that are in no cut, in order.
 - A player who obeys the marks, and the printed signs where there's no mark, plays just those bars and
-  then stops. They enter a long rest only as a whole, and count just the bars that are left of it.
+  then stops. They enter a long rest only as a whole, and count just the bars that are left of it,
+  which are never more than are printed.
 - Each jump that they meet is needed, and is right about the sign that it overrules.
 - With no cuts, no part gets any marks.
 
@@ -114,7 +118,8 @@ Only tested:
   refused with their line. Made-up parts are compared with an order that's worked out another way, which
   also tests src/signs.stet. They have lettered bars, any first number, signs inside repeats and last
   endings, and returns that share a sign. With a sign left out, moved or doubled, each has to be refused,
-  or else play all of its bars and obey all of its signs.
+  or else play all of its bars and obey all of its signs. So does each run of three simple forms, with
+  a Segno, a Fine or a To Coda at every place in it.
 - The wording of the marks. A separate test player reads the printed instructions for random parts and
   cuts, and has to play the right bars, need every instruction, and find each sign that one names. The
   size of each cut and the number of bars that are left are checked too.
@@ -124,5 +129,5 @@ Only tested:
 Outside unfolding, indexes and arithmetic are checked as the program runs, so a bug there would stop it.
 
 Only lengths are compared, so two slips in one part that cancel out aren't noticed. 100 parts of 100,000
-bars with 1,000 cuts take about two seconds, and memory grows by about 130 bytes for each bar of the
-playing order.
+bars with 1,000 cuts take about two seconds. Memory grows by about 160 bytes for each bar of the
+playing order, and by about 50 more for each further part.
