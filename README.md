@@ -73,15 +73,17 @@ like. Put spaces between them. A word that begins with `#` starts a comment.
 | `D.C. al Fine with repeats` | any return whose repeats are played again |
 
 Each cut has a line of its own, and names bars of the first part, which is the conductor's score. Both
-of its ends are left out. `pass 2` is the second time that a bar is played in the uncut score, and a
-bar that's only played once needs no pass. A range leaves out all that's played from its first bar to
-its last, including any repeat or return between them, so check the size that the sheet gives for it.
+of its ends are left out, except for the bar after `to`. `pass 2` is the second time that a bar is
+played in the uncut score, and a bar that's only played once needs no pass. A range leaves out all
+that's played from its first bar to its last, including any repeat or return between them, so check the
+size that the sheet gives for it.
 
 | Write | To leave out |
 |-|-|
 | `cut 30`, `cut 30-33` | bars that are played once |
 | `cut 9-12 pass 2` | bars 9 to 12, the second time |
 | `cut 14 pass 1 through 10 pass 2` | all that's played from the one to the other |
+| `cut 21 to 33` | bar 21 and all that's played after it, picking up again at bar 33 |
 
 In the output, "take the repeat, but from bar 5" counts as having taken that sign. A plain jump
 doesn't count as taking any sign, and a later sign gets its own instruction if it would lead the player

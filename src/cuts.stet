@@ -7,8 +7,11 @@ import ./words { Mistake }
 // The pass may be left out for a bar that's only played once.
 pub data Place { bar: BarName, pass: Pass? }
 
-// Both ends are cut, along with all that's played between them.
-pub data Cut { line: Int, from: Place, through: Place }
+// A cut goes through its end, or else stops short of it, as that's where the orchestra picks up.
+pub type Reach = through | to
+
+// All that's played from one place to another.
+pub data Cut { line: Int, from: Place, reach: Reach, end: Place }
 
 // A cut's first and last positions in playing order, counted from 0.
 pub data Span { first: Size, last: Size }
@@ -21,7 +24,11 @@ pub Place is Shown {
 
 pub Cut is Shown {
   fn text(self) -> Text {
-    if @from == @through { "cut {@from}" } else { "cut {@from} through {@through}" }
+    if @reach is :through and @from == @end {
+      "cut {@from}"
+    } else {
+      "cut {@from} {@reach.name} {@end}"
+    }
   }
 }
 
@@ -53,13 +60,13 @@ pub spec fn names(place: Place, bars: [BarName], at: Int) -> Bool {
 
 pub spec fn is_found_at(cut: Cut, bars: [BarName], span: Span) -> Bool {
   names(cut.from, bars, span.first)
-    and names(cut.through, bars, span.last)
+    and names(cut.end, bars, if cut.reach is :to { span.last + 1 } else { span.last })
     and span.first <= span.last
 }
 
 // A cut whose ends are both on one pass takes out nothing from an earlier pass.
 pub spec fn spares_earlier_passes(cut: Cut, bars: [BarName], span: Span) -> Bool {
-  if cut.from.pass is some(pass) and cut.through.pass == pass {
+  if cut.from.pass is some(pass) and cut.end.pass == pass {
     every at in span.first..span.last + 1 { passes.pass_at(bars, at) >= pass }
   } else {
     true
@@ -99,26 +106,33 @@ pub fn Timeline.locate(self, cut: Cut) -> Span {
   }
 
   first = @position(cut.from, cut)
-  last = @position(cut.through, cut)
-  if last < first {
-    fail cut.mistake("this cut runs backwards: bar {cut.through} is played before bar {cut.from}")
+  end = @position(cut.end, cut)
+  if end < first {
+    fail cut.mistake("this cut runs backwards: bar {cut.end} is played before bar {cut.from}")
+  }
+
+  if cut.reach is :to and end == first {
+    fail cut.mistake("this cut takes out nothing, as it picks up again at bar {cut.from} itself")
   }
 
   // After a D.C., a bar's pass 2 can be much later than the conductor had in mind.
-  if cut.from.pass is some(pass) and cut.through.pass == pass {
-    for at in reverse first..last {
+  if cut.from.pass is some(pass) and cut.end.pass == pass {
+    for at in reverse first..end {
       if @passes[at] < pass { fail @spills_over(cut, at) }
     }
   }
 
-  Span { first, last }
+  Span { first, last: if cut.reach is :to { end - 1 } else { end } }
 }
 
 // `at` is the cut's last bar that's on an earlier pass than its ends.
 fn Timeline.spills_over(self, cut: Cut, at: Size) -> Mistake {
   earlier = "{@bars[at]} pass {@passes[at]}"
-  next = "{@bars[at + 1]} pass {@passes[at + 1]}"
-  halves = "\"cut {cut.from} through {earlier}\" and \"cut {next} through {cut.through}\""
+
+  // The second half begins at the first bar that the first half doesn't take out.
+  next = if cut.reach is :to { earlier } else { "{@bars[at + 1]} pass {@passes[at + 1]}" }
+  word = cut.reach.name
+  halves = "\"cut {cut.from} {word} {earlier}\" and \"cut {next} {word} {cut.end}\""
   cut.mistake(
     "this cut would reach an earlier pass, at bar {earlier}. If that's meant, write {halves}"
   )

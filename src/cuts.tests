@@ -1,3 +1,5 @@
+import random
+import ./composer
 import ./ensemble { Unfolded }
 import ./notation
 
@@ -55,4 +57,48 @@ test "a cut has to name one stretch of the score" {
   expect after_cuts(dance, "cut 4-5 pass 2") == "bar 5 has no pass 2, as it's only played once"
   expect after_cuts(dance, "cut 2 pass 2 through 4 pass 1")
     == "this cut runs backwards: bar 4 pass 1 is played before bar 2 pass 2"
+}
+
+test "a cut to a bar picks up again at that bar" {
+  expect after_cuts(dance, "cut 5 to 6") == "1 2 3 4 2 3 4 6"
+  expect after_cuts(dance, "cut 1 to 2 pass 2") == "2 3 4 5 6"
+  expect after_cuts(dance, "cut 3 pass 1 to 3 pass 2") == "1 2 3 4 5 6"
+  expect after_cuts(dance, "cut 2 pass 2 to 4 pass 2") == "1 2 3 4 4 5 6"
+  expect after_cuts(dance, "cut 3 pass 2 to 6") == "1 2 3 4 2 6"
+}
+
+test "a cut to a bar has to name one that's played later" {
+  expect after_cuts(dance, "cut 5 to 7") == "the score has no bar 7"
+  expect after_cuts(dance, "cut 1 to 3") == "bar 3 is played 2 times, so say which pass is cut"
+  expect after_cuts(dance, "cut 6 to 5") == "this cut runs backwards: bar 5 is played before bar 6"
+  expect after_cuts(dance, each("cut 1 to 1", "cut 1 to 1 pass 1"))
+    == "this cut takes out nothing, as it picks up again at bar 1 itself"
+}
+
+test "a cut to a bar on the same pass can't reach an earlier pass, even with its last bar" {
+  music = "|: 1-2 :| |: 3-4 :|"
+  expect after_cuts(music, "cut 1 pass 2 to 3 pass 2")
+    == "this cut would reach an earlier pass, at bar 4 pass 1. If that's meant, write "
+      + "\"cut 1 pass 2 to 4 pass 1\" and \"cut 4 pass 1 to 3 pass 2\""
+  expect after_cuts(music, "cut 1 pass 2 to 4 pass 1\ncut 4 pass 1 to 3 pass 2") == "1 2 3 4"
+}
+
+test "the cuts that a refusal suggests leave out the bars that were asked for" (seed: u64) {
+  var rng = random.new(seed)
+  music = composer.compose(edit rng)
+  score = music.played().map(bar => music.name(bar))
+  pass = List.filled_by(score.size, at => score[..at + 1].count(bar => bar == score[at]))
+  first = rng.below(score.size)
+  for end in first + 1..score.size {
+    if pass[end] != pass[first] or pass[first..end].all(each => each >= pass[first]) { continue }
+    for (word, resumes) in [("through", end + 1), ("to", end)] {
+      line = "cut {score[first]} pass {pass[first]} {word} {score[end]} pass {pass[end]}"
+      message = after_cuts(music.notation(), line)
+      expect message.starts_with("this cut would reach an earlier pass")
+
+      suggested = message.split('"').filter(piece => piece.starts_with("cut ")).join("\n")
+      expect after_cuts(music.notation(), suggested)
+        == (score[..first] + score[resumes..]).join(" ")
+    }
+  }
 }

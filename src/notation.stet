@@ -1,7 +1,7 @@
 // Reads the librarian's file. README.md describes the notation.
 
 import unicode
-import ./cuts { Cut, Place }
+import ./cuts { Cut, Place, Reach }
 import ./draft { Draft, Goal, Symbol }
 import ./part { Part, Pass, ReturnKind }
 import ./words { Mistake, Words }
@@ -80,25 +80,34 @@ fn read_symbol(edit words: Words) -> Symbol {
   :bars(first, last, is_rest)
 }
 
-// Reads "12", "9-12 pass 2" or "12 pass 1 through 14 pass 2".
+// Reads "12", "9-12 pass 2", "12 pass 1 through 14 pass 2" or "12 to 20".
 fn read_cut(edit words: Words) -> Cut {
   (first, last) = words.range()
   pass = read_pass(edit words)
-  var through = Place { bar: last, pass }
-  if first == last and words.eat("through") {
+  var end = Place { bar: last, pass }
+  reach = if first == last { read_reach(edit words) } else { none }
+  if reach is some(word) {
     (bar, other) = words.range()
     if bar != other {
-      fail words.mistake("expected a single bar after \"through\"")
+      fail words.mistake("expected a single bar after \"{word.name}\"")
     }
 
-    through = Place { bar, pass: read_pass(edit words) }
+    end = Place { bar, pass: read_pass(edit words) }
   }
 
   if not words.is_done() {
     fail words.mistake("a cut looks like \"cut 9-12 pass 2\" or \"cut 12 pass 2 through 20\"")
   }
 
-  Cut { line: words.line, from: Place { bar: first, pass }, through }
+  Cut { line: words.line, from: Place { bar: first, pass }, reach: reach else :through, end }
+}
+
+fn read_reach(edit words: Words) -> Reach? {
+  for reach in Reach.all {
+    if words.eat(reach.name) { return reach }
+  }
+
+  none
 }
 
 fn read_pass(edit words: Words) -> Pass? {

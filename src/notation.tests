@@ -157,10 +157,14 @@ test "reads each form of cut" {
     == ["1: cut 3", "4: cut 4 pass 2 through 5a pass 2", "5: cut 4 pass 1 through 9"]
 }
 
+expect "{parse("part A\n1\ncut 4 pass 2 TO 9").cuts[0]}" == "cut 4 pass 2 to 9"
+
 test "a cut that can't be read is refused" {
-  expect refusal(each("cut 1 to 4", "cut 1-2 through 4", "cut 1 pass 2 3"))
+  expect refusal(each("cut 1 until 4", "cut 1-2 through 4", "cut 1-2 to 4", "cut 1 pass 2 3"))
     == "1: a cut looks like \"cut 9-12 pass 2\" or \"cut 12 pass 2 through 20\""
   expect refusal("cut 1 through 3-4") == "1: expected a single bar after \"through\""
+  expect refusal("cut 1 to 3-4") == "1: expected a single bar after \"to\""
+  expect refusal("cut 1 to") == "1: expected a bar number at the end of the line"
   expect refusal("cut 1 pass") == "1: expected the number of a pass at the end of the line"
   expect refusal("part A\n1\ncut 1\n2") == "4: expected a line such as \"part Violin I\""
 }

@@ -47,7 +47,7 @@ pub fn make(orchestra: Ensemble, wanted: [Cut]) -> Plan {
 
   // Cuts on the second pass, or a later one, leave the whole first pass intact.
   claim if succeeds
-      and wanted.all(cut => (cut.from.pass else 1) > 1 and cut.through.pass == cut.from.pass) {
+      and wanted.all(cut => (cut.from.pass else 1) > 1 and cut.end.pass == cut.from.pass) {
     every at in 0..orchestra.parts[0].bar_names().size {
       if passes.pass_at(orchestra.parts[0].bar_names(), at) == 1 { result.kept.has(at) }
     }

@@ -122,20 +122,23 @@ fn request_of(edit rng: Rng, score: [Text]) -> Request {
   reach = if rng.chance(0.6) { 4 } else { 20 }
   last = rng.between(first, min(first + reach, score.size - 1))
 
+  // A cut with "to" names the bar after its last.
+  is_to = last + 1 < score.size and rng.chance(0.4)
+  end = if is_to { last + 1 } else { last }
+
   // The passes may be left out if both bars are only played once.
-  is_once = [first, last].all(at => score.count(bar => bar == score[at]) == 1)
+  is_once = [first, end].all(at => score.count(bar => bar == score[at]) == 1)
   is_bare = is_once and rng.chance(0.5)
-  ends =
-    [first, last].map(at => if is_bare { "{score[at]}" } else { "{score[at]} pass {pass[at]}" })
-  in_full = "cut {ends[0]} through {ends[1]}"
+  ends = [first, end].map(at => if is_bare { "{score[at]}" } else { "{score[at]} pass {pass[at]}" })
+  in_full = "cut {ends[0]} {if is_to { "to" } else { "through" }} {ends[1]}"
   as_range = "cut {score[first]}-{ends[1]}"
-  is_one_pass = pass[first] == pass[last]
+  is_one_pass = pass[first] == pass[end]
   Request {
     first,
     last,
-    is_refused: is_one_pass and pass[first..last].any(each => each < pass[first]),
-    line: if is_one_pass and rng.chance(0.5) { as_range } else { in_full },
-    heading: "{if first == last { "cut {ends[0]}" } else { in_full }} ({counted(last - first + 1)})",
+    is_refused: is_one_pass and pass[first..last + 1].any(each => each < pass[first]),
+    line: if is_one_pass and not is_to and rng.chance(0.5) { as_range } else { in_full },
+    heading: "{if first == end { "cut {ends[0]}" } else { in_full }} ({counted(last - first + 1)})",
   }
 }
 
