@@ -71,6 +71,10 @@ like. Put spaces between them. A word that begins with `#` starts a comment.
 | `D.C. al Fine`, `D.S. al Fine` | a return that ends the piece |
 | `D.C. al Coda Coda 41-48`, `D.S. al Coda Coda 41-48` | a return, and then its coda |
 | `D.C. al Fine with repeats` | any return whose repeats are played again |
+| `@B 9-16`, `@12 rest 17-24` | a rehearsal letter, of A to Z and 0 to 9, on the next bar or the first bar of the next rest |
+
+A part may have any of the score's letters, or others, or none. If it writes a repeat or a return out,
+give each letter only the first time.
 
 Each cut has a line of its own, and names bars of the first part, which is the conductor's score. Both
 of its ends are left out, except for the bar after `to`. `pass 2` is the second time that a bar is

@@ -5,6 +5,7 @@ import ./words { Mistake }
 
 pub type Symbol =
   | bars(first: BarName, last: BarName, is_rest: Bool)
+  | rehearsal_letter(Text)
   | start_repeat
   | end_repeat(times: Pass?)
   | ending(passes: List<Pass>)
@@ -21,6 +22,9 @@ type Landmark { label: Text, passage: Size, line: Int, is_used: Bool = false }
 
 // An alternate ending: the passes that take it, and its first passage.
 type Ending { passes: List<Pass>, start: Size, line: Int }
+
+// A rehearsal letter whose bar is still to come.
+type WaitingLetter { letter: Text, line: Int }
 
 // How far we are through a repeat. The last ending has no :|, so only the symbol after an ending's
 // bars shows whether it was the last.
@@ -40,8 +44,10 @@ pub type Draft {
   fine: Landmark? = none,
   to_coda: Landmark? = none,
   has_return: Bool = false,
-  goal: Goal = :plain,               // of the previous symbol, if that was a return sign
-  highest: Map<Char?, u32> = Map(),  // the highest bar number so far with each letter
+  goal: Goal = :plain,                   // of the previous symbol, if that was a return sign
+  highest: Map<Char?, u32> = Map(),      // the highest bar number so far with each letter
+  rehearsal_letters: Set<Text> = Set(),  // those that are on a bar
+  waiting: WaitingLetter? = none,
 }
   claim part.is_sound(@passages, @repeats)
   claim is_sound_stage(@stage, @passages, @repeats)
@@ -52,6 +58,10 @@ pub type Draft {
   claim every passage in @passages {
     @highest.get(passage.first.letter) is some(number) and passage.last.number <= number
   }
+  claim every passage in @passages {
+    if passage.rehearsal_letter is some(letter) { @rehearsal_letters.has(letter) }
+  }
+  claim if @waiting is some(next) { not @rehearsal_letters.has(next.letter) }
 
 // The open repeat comes after the finished ones, and its endings come in order after its body.
 spec fn is_sound_stage(stage: Stage, passages: [Passage], repeats: [Repeat]) -> Bool {
@@ -95,15 +105,13 @@ pub fn Draft.new(name: Str, line: Int) -> Draft { Draft { name, line } }
 
 pub fn Draft.add(edit self, symbol: Symbol, line: Int) {
   @line = line
-  if @stage is :between_endings(_, _) and symbol is not :ending(_) { fail @missing_ending() }
-  if @goal is :al_fine {
-    fail @mistake("nothing can follow \"al Fine\", as it would never be played")
-  }
 
-  if (@goal is :al_coda) != (symbol is :coda) { fail @misplaced_coda() }
+  // A letter may stand between any two signs, even those that have to follow each other.
+  if symbol is not :rehearsal_letter(_) { @require_may_follow(symbol) }
 
   match symbol {
     :bars(first, last, is_rest) => @add_bars(first, last, is_rest)
+    :rehearsal_letter(letter) => @add_letter(letter)
     :start_repeat => @start_repeat()
     :end_repeat(times) => @end_repeat(times)
     :ending(passes) => @start_ending(passes)
@@ -115,7 +123,20 @@ pub fn Draft.add(edit self, symbol: Symbol, line: Int) {
   }
 }
 
+fn Draft.require_may_follow(self, symbol: Symbol) {
+  if @stage is :between_endings(_, _) and symbol is not :ending(_) { fail @missing_ending() }
+  if @goal is :al_fine {
+    fail @mistake("nothing can follow \"al Fine\", as it would never be played")
+  }
+
+  if (@goal is :al_coda) != (symbol is :coda) { fail @misplaced_coda() }
+}
+
 pub fn Draft.finish(take self) -> Part {
+  if @waiting is some(last) {
+    fail @mistake_at(last.line, "{last.letter} has no bar after it")
+  }
+
   if @passages.is_empty() { fail @mistake("this part has no bars") }
   @leave_repeat()
   for repeat in @repeats {
@@ -151,7 +172,18 @@ fn Draft.add_bars(edit self, first: BarName, last: BarName, is_rest: Bool) {
   if @skipped_before(first) is some(bar) { fail @mistake("bar {bar} is missing before {range}") }
 
   @highest[first.letter] = last.number
-  @passages.push(Passage { first, last, is_rest })
+  rehearsal_letter: Text? = @waiting.take()?.letter
+  if rehearsal_letter is some(letter) { @rehearsal_letters.add(letter) }
+  @passages.push(Passage { first, last, is_rest, rehearsal_letter })
+}
+
+fn Draft.add_letter(edit self, letter: Str) {
+  if @rehearsal_letters.has(letter) { fail @mistake("{letter} is already on an earlier bar") }
+  if @waiting is some(other) {
+    fail @mistake("{letter} would be on the same bar as {other.letter}")
+  }
+
+  @waiting = WaitingLetter { letter, line: @line }
 }
 
 // A bar's number may only leap ahead to go on from a longer ending, and not within a lettered run.

@@ -98,6 +98,30 @@ test "a sign that's left out, moved or doubled is refused or obeyed" (seed: u64)
   }
 }
 
+test "wherever a rehearsal letter stands, it's on the next bar and changes nothing else" (
+  seed: u64,
+) {
+  var rng = random.new(seed)
+  symbols = symbols_of(composer.compose(edit rng).notation())
+  plain = notation.parse("part Oboe\n{symbols.join("\n")}").parts[0]
+  for at in 0..=symbols.size {
+    text = "part Oboe\n{(symbols[..at] + ["@B"] + symbols[at..]).join("\n")}"
+    if not symbols[at..].any(is_bars) {
+      expect notation.parse(text) fails Mistake {
+        line: at + 2,
+        message: "Oboe: @B has no bar after it",
+      }
+
+      continue
+    }
+
+    var wanted = copy plain.passages
+    wanted[symbols[..at].count(is_bars)].rehearsal_letter = "@B"
+    lettered = notation.parse(text).parts[0]
+    expect lettered.passages == wanted and lettered.repeats == plain.repeats
+  }
+}
+
 // Each * stands for a bar. Where a form ends with [2, the next one is inside that last ending.
 const forms: List<Text> = ["*", "|: * :|", "|: * [1 * :| [2", "|: * [1,3 * :| [2 * :| [4", "* D.C."]
 

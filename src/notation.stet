@@ -48,6 +48,7 @@ fn part_name(words: Words) -> Text {
 }
 
 fn read_symbol(edit words: Words) -> Symbol {
+  if words.eat_letter() is some(letter) { return :rehearsal_letter(letter) }
   if words.eat("|:") { return :start_repeat }
   if words.eat(":|") { return :end_repeat(none) }
   if words.eat_prefixed(":|x") is some(times) { return :end_repeat(words.pass_number(times)) }

@@ -151,6 +151,33 @@ test "nor can it open a last ending that begins with a repeat" {
   expect music_refusal("|: 1 [1 2 :| [2 |: 3 Fine :| 4 D.C. al Fine") == "accepted"
 }
 
+fn letters(music: Str) -> List<Text> {
+  parse("part Oboe\n{music}").parts[0].passages
+    .filter_map(passage => passage.rehearsal_letter.map(letter => "{letter} {passage.first}"))
+}
+
+test "a rehearsal letter goes on the next bar or rest, and is kept in capitals" {
+  expect letters("@a 1-4 5 @12 rest 6-9 @Bb2\n10 @012 11")
+    == ["@A 1", "@12 6", "@BB2 10", "@012 11"]
+  expect letters("1 [1 2a @B :| [2 2b To Coda 3 D.C. al Coda @C Coda 4") == ["@B 2b", "@C 4"]
+  expect refusal("part A\n@B 1\npart B\n@B 1") == "accepted"
+}
+
+test "a rehearsal letter that doesn't mean one bar is refused with its line" {
+  expect refusal("part Score\n@A 1-8\n@B 9-16\n@a 17-24")
+    == "4: Score: @A is already on an earlier bar"
+  expect refusal("part A\n1 @B\n:|\n@C\n2") == "4: A: @C would be on the same bar as @B"
+  expect refusal("part A\n@B\n@B 1") == "3: A: @B would be on the same bar as @B"
+  expect refusal("part A\n1 @B\n:|\n{each("", "cut 1", "part B\n1")}")
+    == "2: A: @B has no bar after it"
+  expect music_refusal(each("@B", "1 Fine 2 D.C. al Fine @B")) == "@B has no bar after it"
+}
+
+test "a rehearsal letter has only A to Z and 0 to 9" {
+  word = each("@", "@@A", "@A-B", "@Č", "@A.", "A", "1@A")
+  expect music_refusal("{word} 1") == "2: can't read \"{word}\""
+}
+
 test "reads each form of cut" {
   piece = parse("cut 3\npart A\n1-9\ncut 4-5a pass 2\nCut 4 pass 1 through 9 # to the end")
   expect piece.cuts.map(cut => "{cut.line}: {cut}")

@@ -11,13 +11,15 @@ pub BarName is Shown {
 
 pub type Pass = u16 where it >= 1
 
-// A run of bars with no sign inside it. A rest is printed as one block with a count above it.
+// A run of bars with no sign or rehearsal letter inside it. A rest is printed as one block with a
+// count above it.
 pub data Passage {
   first: BarName,
   last: BarName,
   is_rest: Bool = false,
-  repeat: Size? = none,         // the repeat that it's in, unless it's in that repeat's last ending
-  ends_repeat: Bool = false,    // whether :| follows it
+  rehearsal_letter: Text? = none,  // the one on its first bar, such as "@B"
+  repeat: Size? = none,  // the repeat that it's in, unless it's in that repeat's last ending
+  ends_repeat: Bool = false,  // whether :| follows it
   return_sign: Return? = none,  // the D.C. or D.S. that follows it
 } where first.number <= last.number
 
@@ -67,6 +69,7 @@ pub fn Part.new(take name: Text, take passages: List<Passage>, take repeats: Lis
 // What holds of a part, and of the beginning of one that's still being read.
 pub spec fn is_sound(passages: [Passage], repeats: [Repeat]) -> Bool {
   numbers_rise(passages)
+    and letters_differ(passages)
     and (every repeat in repeats { is_sound_repeat(repeat) and end_of(repeat) <= passages.size })
     and (every at, passage in passages {
       is_in_its_repeat(passage, at, repeats)
@@ -87,6 +90,14 @@ spec fn numbers_rise(passages: [Passage]) -> Bool {
   every later in 0..passages.size, earlier in 0..later {
     passages[earlier].first.letter != passages[later].first.letter
       or passages[earlier].last.number < passages[later].first.number
+  }
+}
+
+// So a rehearsal letter can only mean one bar.
+spec fn letters_differ(passages: [Passage]) -> Bool {
+  every later in 0..passages.size, earlier in 0..later {
+    passages[later].rehearsal_letter is none
+      or passages[earlier].rehearsal_letter != passages[later].rehearsal_letter
   }
 }
 

@@ -49,6 +49,13 @@ pub fn Words.eat_prefixed(edit self, prefix: Str) -> Text? {
   suffix
 }
 
+// Skips the next word if it's a rehearsal letter, and returns it in capitals.
+pub fn Words.eat_letter(edit self) -> Text? {
+  if @is_done() or not is_rehearsal_letter(@all[@at]) { return none }
+  @at += 1
+  @all[@at - 1].upper_ascii()
+}
+
 pub fn Words.remainder(self) -> Text { @all[@at..].join(" ") }
 
 // Reads a bar such as 9 or 15a, or a range such as 9-16, and returns its first and last bars.
@@ -72,6 +79,11 @@ fn Words.bar_name(self, text: Str, word: Str) -> BarName {
 
   number = to_u32(digits) else fail @mistake("the bar number {digits} is too large")
   BarName { number, letter: if has_letter { Char(text[text.size - 1]) } else { none } }
+}
+
+fn is_rehearsal_letter(word: Str) -> Bool {
+  name = word.strip_prefix("@") else return false
+  not name.is_empty() and name.bytes.all(byte => byte.is_letter() or byte.is_digit())
 }
 
 fn is_digits(text: Str) -> Bool {
