@@ -2,15 +2,16 @@
 
 Unfolds a score's repeats and jumps into playing order, and turns a conductor's cuts into what to
 pencil into each part: where to jump, which repeats to ignore and which rests to recount. The parts
-may be marked and numbered differently, so long as they play the same number of bars.
+may be marked and numbered differently, so long as they play the same number of bars, and the same
+number before each rehearsal letter that they share.
 
 `stet build -o tmp/pencil` builds it. It has two commands, and FILE may be `-` for standard input:
 
     pencil marks FILE    # what to pencil into each part
     pencil order FILE    # each part's uncut playing order, to look up a pass or find a missing bar
 
-It exits with 1 for a mistake in the file or for parts whose lengths disagree, and with 2 for a wrong
-command line or if it can't read or write.
+It exits with 1 for a mistake in the file or for parts whose lengths or letters disagree, and with 2
+for a wrong command line or if it can't read or write.
 
 ## An example
 
@@ -134,6 +135,7 @@ Only tested:
 
 Outside unfolding, indexes and arithmetic are checked as the program runs, so a bug there would stop it.
 
-Only lengths are compared, so two slips in one part that cancel out aren't noticed. 100 parts of 100,000
-bars with 1,000 cuts take about two seconds. Memory grows by about 160 bytes for each bar of the
-playing order, and by about 50 more for each further part.
+Only lengths and letters are compared, so two slips in one part that cancel out aren't noticed, unless
+a letter that it shares is first reached between them. 100 parts of 100,000 bars with 1,000 cuts take
+about two seconds. Memory grows by about 160 bytes for each bar of the playing order, and by about 50
+more for each further part.

@@ -17,7 +17,8 @@ pub data Music {
   sections: List<Section> = [],
   blocks: List<Bars> = [],  // the runs of bars that are written as one word
   rests: List<Bars> = [],
-  names: List<Text> = [],  // what's printed on each bar
+  names: List<Text> = [],           // what's printed on each bar
+  letters: Map<Int, Text> = Map(),  // the rehearsal letters, by their bars
   next_number: Int,
 }
 
@@ -27,6 +28,10 @@ pub fn Music.name(self, bar: Int) -> Text { @names[bar - 1] }
 
 pub fn Music.bar_called(self, name: Str) -> Int {
   (@names.find(name) else panic("there is no bar {name}")) + 1
+}
+
+pub fn Music.bar_at(self, letter: Str) -> Int {
+  @letters.keys().first_where(bar => @letters.get(bar) == letter) else panic("there is no {letter}")
 }
 
 fn Music.add_bars(edit self, edit rng: Rng, count: Int, number: Int, letter: Str) -> Bars {
@@ -165,6 +170,19 @@ pub fn Music.played(self) -> List<Int> {
   bars
 }
 
+// Returns the number of bars that are played before a bar first is.
+pub fn Music.played_before(self, bar: Int) -> Int {
+  @played().find(bar) else panic("every bar is played")
+}
+
+// Each letter is named for the point where it's reached, so any two parts agree about it.
+pub fn Music.add_letters(edit self, edit rng: Rng) {
+  chance = [0.0, 0.2, 0.7][rng.below(3)]
+  for block in @blocks {
+    if rng.chance(chance) { @letters[block.first] = "@L{@played_before(block.first)}" }
+  }
+}
+
 pub fn Music.range(self, bars: Bars) -> Text {
   if bars.first == bars.last { @name(bars.first) } else { "{@name(bars.first)}-{@name(bars.last)}" }
 }
@@ -173,6 +191,7 @@ fn Music.words(self, bars: Bars) -> Text {
   backs = @sections.filter_map(section => section.back)
   var text = ""
   for block in @blocks.filter(block => bars.has(block.first)) {
+    if @letters.get(block.first) is some(letter) { text.add(" {letter}") }
     if backs.any(back => not back.is_da_capo and back.from == block.first) { text.add(" Segno") }
     text.add(if @rests.has(block) { " rest" } else { "" })
     text.add(" {@range(block)}")

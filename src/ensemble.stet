@@ -1,4 +1,4 @@
-// Unfolded parts, and the check that they agree in length.
+// Unfolded parts, and the check that they agree in length and in their rehearsal letters.
 
 import ./part { Bar, BarName, Part, bars_of, is_named, size_of }
 import ./reading
@@ -46,16 +46,77 @@ pub fn Unfolded.bar_names(self) -> List<BarName> {
   @bars().map(bar => @part.bar_name(bar))
 }
 
-pub data Length { name: Text, bars: Int }
-pub data Disagreement { score: Length, others: List<Length> }
+// The number of bars that a part plays before it first reaches a letter, if it does.
+pub spec fn bars_before(unfolded: Unfolded, letter: Text) -> Int? {
+  index = try unfolded.order.find_where(at => {
+    unfolded.part.passages.get(at)?.rehearsal_letter == letter
+  })
 
-// Parts that all play the same number of bars. The first is the conductor's score.
+  unfolded.order[..index].sum(at => size_of(unfolded.part, at))
+}
+
+// Returns the bars before each letter, in the order that the letters are first played.
+fn Unfolded.arrivals(self) -> Map<Text, Int> {
+  claim every letter: Text { result.get(letter) == bars_before(self, letter) }
+
+  var found = Map<Text, Int>(), bars = 0
+  for at in @order {
+    passage = @part.passages[at]
+    if passage.rehearsal_letter is some(letter) and not found.has(letter) { found[letter] = bars }
+    bars += passage.size()
+  }
+
+  found
+}
+
+pub data Length { name: Text, bars: Int }
+
+// The bars that a part plays before a letter, and those of the first part that has that letter.
+pub data Mismatch { letter: Text, found: Length, expected: Length }
+
+// `others` are the parts whose length isn't the score's.
+pub data Disagreement { score: Length, others: List<Length>, mismatches: List<Mismatch> }
+
+// No two parts first reach the same letter at different points in the music.
+pub spec fn letters_agree(parts: [Unfolded]) -> Bool {
+  every one in parts, other in parts, letter: Text {
+    bars_before(one, letter) is none
+      or bars_before(other, letter) is none
+      or bars_before(one, letter) == bars_before(other, letter)
+  }
+}
+
+// Returns each part's first mismatch, if it has any.
+fn find_mismatches(parts: [Unfolded]) -> List<Mismatch> {
+  claim result.is_empty() == letters_agree(parts)
+
+  var mismatches = List<Mismatch>(), firsts = Map<Text, Length>()
+  for each in parts {
+    var is_reported = false
+    for letter, bars in each.arrivals() {
+      found = Length { name: each.part.name, bars }
+      expected = firsts.get_or_insert(letter, found)
+      if expected.bars != bars and not is_reported {
+        mismatches.push(Mismatch { letter, found, expected })
+        is_reported = true
+      }
+    }
+  }
+
+  mismatches
+}
+
+// Parts that all play the same number of bars, and reach their letters together. The first is the
+// conductor's score.
 pub type Ensemble { pub readonly parts: List<Unfolded> } where parts.size > 0
   claim every each in @parts { bars_played(each) == bars_played(@parts[0]) }
+  claim letters_agree(@parts)
 
 pub fn Ensemble.new(take parts: List<Unfolded>) -> Ensemble {
   require parts.size > 0
-  claim fails == (old parts).any(each => bars_played(each) != bars_played((old parts)[0]))
+  claim fails
+    == ((old parts).any(each => bars_played(each) != bars_played((old parts)[0]))
+      or not letters_agree(old parts))
   claim if succeeds { result.parts == old parts }
 
   score = Length { name: parts[0].part.name, bars: parts[0].length() }
@@ -65,6 +126,10 @@ pub fn Ensemble.new(take parts: List<Unfolded>) -> Ensemble {
     if bars != score.bars { others.push(Length { name: each.part.name, bars }) }
   }
 
-  if not others.is_empty() { fail Disagreement { score, others } }
+  mismatches = find_mismatches(parts)
+  if not others.is_empty() or not mismatches.is_empty() {
+    fail Disagreement { score, others, mismatches }
+  }
+
   Ensemble { parts }
 }

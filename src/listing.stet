@@ -1,6 +1,6 @@
 // Words a part's playing order, and the report of parts that disagree.
 
-import ./ensemble { Disagreement, Unfolded }
+import ./ensemble { Disagreement, Mismatch, Unfolded }
 import ./part { BarName, range_text }
 import ./passes
 
@@ -44,6 +44,23 @@ pub fn playing_order(unfolded: Unfolded) -> Text {
 }
 
 pub fn disagreement(found: Disagreement) -> Text {
+  var text = if found.others.is_empty() {
+    "the parts' rehearsal letters disagree, so no cut was made"
+  } else {
+    lengths_text(found)
+  }
+
+  for mismatch in found.mismatches { text.add("\n  {mismatch_text(mismatch)}") }
+
+  text
+}
+
+fn mismatch_text(mismatch: Mismatch) -> Text {
+  Mismatch { letter, found, expected } = mismatch
+  "{found.name} reaches {letter} after {bars_text(found.bars)}, but {expected.name} after {expected.bars}"
+}
+
+fn lengths_text(found: Disagreement) -> Text {
   var text = "the parts' unfolded lengths disagree, so no cut was made\n"
   text.add("  {found.score.name} plays {bars_text(found.score.bars)}")
   for other in found.others {

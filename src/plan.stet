@@ -1,4 +1,4 @@
-// Applies the cuts to every part. It takes an Ensemble, so the lengths have been checked by now.
+// Applies the cuts to every part. It takes an Ensemble, so lengths and letters have been checked.
 
 import ./cuts { Cut, Span, Timeline }
 import ./ensemble { Ensemble, Unfolded }
