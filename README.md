@@ -94,6 +94,10 @@ In the output, "take the repeat, but from bar 5" counts as having taken that sig
 doesn't count as taking any sign, and a later sign gets its own instruction if it would lead the player
 astray. NOTES.md says what they're assumed to do at a sign that has none.
 
+In a part that has letters, each bar or rest is followed by its place from that part's nearest letter,
+as in `jump to bar 29 [4 before @C]`. It's counted along that part's own page, through every ending and
+each bar of a rest, and to the first bar of a rest that's named.
+
 ## What's proved and what's tested
 
 The proofs begin with a part as the program has understood it, and end with the marks before they're

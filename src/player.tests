@@ -15,8 +15,34 @@ fn word_after(phrase: Str, lead: Str) -> Text? {
   rest.cut(' ').0.trim_suffix(".")
 }
 
-// Returns the bar that a phrase names. A rest has to be named whole, and a bar can't be in one.
+// Returns the bar that a place such as "4 before @C" leads to.
+fn count_out(music: Music, place: Str) -> Int {
+  match place.words().list() {
+    [letter] => music.bar_at(letter)
+    [count, "before", letter] if number(count) > 0 => music.bar_at(letter) - number(count)
+    [count, "after", letter] if number(count) > 0 => music.bar_at(letter) + number(count)
+    else => panic("can't count out {place}")
+  }
+}
+
+// Returns the bar that a phrase names. If the part has letters, a place has to follow the name and
+// lead to the same bar. It's from the nearest letter, or the earlier of two that are as near.
 fn named_bar(music: Music, phrase: Str) -> Int {
+  (name, bracketed) = phrase.cut_text(" [")
+  bar = numbered_bar(music, name)
+  expect (bracketed is none) == music.letters.is_empty()
+  if bracketed is some(tail) {
+    place = tail.cut(']').0
+    expect count_out(music, place) == bar and not name.contains("(")
+    nearest = music.letters.keys().min_by(at => ((at - bar).abs(), at))
+    expect music.bar_at(place.words().last() else panic("no place in {phrase}")) == nearest
+  }
+
+  bar
+}
+
+// A rest has to be named whole, and a bar can't be in one.
+fn numbered_bar(music: Music, phrase: Str) -> Int {
   if word_after(phrase, "the rest at ") is some(range) {
     return music.rests.first_where(rest => music.range(rest) == range)?.first
       else panic("no such rest in {phrase}")

@@ -4,6 +4,7 @@ import ./cuts { Cut }
 import ./ensemble { Ensemble }
 import ./listing { bars_text }
 import ./markings { Jump, Markings, Occasion }
+import ./page { Page }
 import ./part { Bar, Part, range_text }
 import ./plan { Plan }
 import ./route
@@ -30,6 +31,7 @@ pub fn write(orchestra: Ensemble, wanted: [Cut], made: Plan) -> Text {
 data Instruction { spot: Bar, is_jump: Bool, action: Text }
 
 fn instructions(part: Part, marks: Markings) -> List<Text> {
+  page = Page(part)
   labels = signposts(part)
   var grouped = Map<Instruction, List<Int>>()
   for at, bars in marks.recounts {
@@ -38,13 +40,13 @@ fn instructions(part: Part, marks: Markings) -> List<Text> {
   }
 
   for at, jump in marks.jumps {
-    action = jump_text(part, labels, at.spot, jump)
+    action = jump_text(page, labels, at.spot, jump)
     grouped.get_or_insert(Instruction { spot: at.spot, is_jump: true, action }, []).push(at.time)
   }
 
   var lines = List<Text>()
   if marks.start != Bar { passage: 0, offset: 0 } {
-    lines.push("Start at {target_text(part, labels, marks.start)}.")
+    lines.push("Start at {target_text(page, labels, marks.start)}.")
   }
 
   in_page_order =
@@ -54,26 +56,26 @@ fn instructions(part: Part, marks: Markings) -> List<Text> {
     when =
       times_text(entry.value, marks.times_visited.get(spot) else panic("a marked spot is visited"))
     lead = if entry.key.is_jump { "After" } else { "In" }
-    lines.push("{lead} {spot_text(part, spot)}{when}: {entry.key.action}.")
+    lines.push("{lead} {spot_text(page, spot)}{when}: {entry.key.action}.")
   }
 
   if lines.is_empty() { lines.push("Nothing to mark.") }
   lines
 }
 
-fn jump_text(part: Part, labels: Map<Size, Text>, spot: Bar, jump: Jump) -> Text {
-  sign = overruled_sign(part, spot, jump)
+fn jump_text(page: Page, labels: Map<Size, Text>, spot: Bar, jump: Jump) -> Text {
+  sign = overruled_sign(page.part, spot, jump)
   if jump.instead_of.is_taken and sign is some(name) and jump.to is some(to) {
-    return "take the {name}, but from {target_text(part, labels, to)}"
+    return "take the {name}, but from {target_text(page, labels, to)}"
   }
 
-  way = way_text(part, labels, spot, jump.to)
+  way = way_text(page, labels, spot, jump.to)
   if sign is some(name) { "ignore the {name} and {way}" } else { way }
 }
 
-fn way_text(part: Part, labels: Map<Size, Text>, spot: Bar, destination: Bar?) -> Text {
+fn way_text(page: Page, labels: Map<Size, Text>, spot: Bar, destination: Bar?) -> Text {
   to = destination else return "stop"
-  verb = if route.next_on_page(part, spot) == to {
+  verb = if route.next_on_page(page.part, spot) == to {
     "play on"
   } else if (to.passage, to.offset) <= (spot.passage, spot.offset) {
     "jump back"
@@ -81,7 +83,7 @@ fn way_text(part: Part, labels: Map<Size, Text>, spot: Bar, destination: Bar?) -
     "jump"
   }
 
-  "{verb} to {target_text(part, labels, to)}"
+  "{verb} to {target_text(page, labels, to)}"
 }
 
 // Returns the name of the sign that the player would obey here, if it weren't for the mark.
@@ -124,20 +126,22 @@ fn signposts(part: Part) -> Map<Size, Text> {
   labels
 }
 
-fn spot_text(part: Part, spot: Bar) -> Text {
-  passage = part.passages[spot.passage]
-  if passage.is_rest {
+fn spot_text(page: Page, spot: Bar) -> Text {
+  passage = page.part.passages[spot.passage]
+  name = if passage.is_rest {
     "the rest at {range_text(passage.first, passage.last)}"
   } else {
-    "bar {part.bar_name(spot)}"
+    "bar {page.part.bar_name(spot)}"
   }
+
+  if page.cue_for(spot) is some(cue) { "{name} [{cue}]" } else { name }
 }
 
-fn target_text(part: Part, labels: Map<Size, Text>, spot: Bar) -> Text {
+fn target_text(page: Page, labels: Map<Size, Text>, spot: Bar) -> Text {
   if spot.offset == 0 and labels.get(spot.passage) is some(label) {
-    "{spot_text(part, spot)} ({label})"
+    "{spot_text(page, spot)} ({label})"
   } else {
-    spot_text(part, spot)
+    spot_text(page, spot)
   }
 }
 

@@ -83,6 +83,20 @@ test "a rest is recounted, and never entered or left in the middle" {
     == ["In the rest at 5-12: count 1 bar instead of 8.", "After the rest at 5-12: jump to bar 15."]
 }
 
+test "a bar is placed from the nearest letter, and after it in a tie" {
+  music = "1-2 @A 3-8 @B 9-12"
+  expect marks(music, "cut 2") == ["After bar 1 [2 before @A]: jump to bar 3 [@A]."]
+  expect marks(music, "cut 1-5") == ["Start at bar 6 [3 after @A]."]
+  expect marks(music, "cut 8-11") == ["After bar 7 [2 before @B]: jump to bar 12 [3 after @B]."]
+}
+
+test "a place is counted on the part's own page, through endings and to a rest's first bar" {
+  expect marks("1-12\npart Tuba\n|: @A 1-2 [1 rest 3a-5a :| [2 3b rest 4-7", "cut 6-7\ncut 12") == [
+    "After the rest at 3a-5a [2 after @A]: ignore the repeat and play on to bar 3b [5 after @A] (ending 2).",
+    "In the rest at 4-7 [6 after @A]: count 3 bars instead of 4.",
+  ]
+}
+
 // No cut is known to lead past a Fine that's due, so this route is made by hand.
 test "a Fine that's overruled is named" {
   oboe = notation.parse("part Oboe\n1 Fine 2 D.C. al Fine").parts[0]
@@ -107,6 +121,7 @@ fn orchestra_of(edit rng: Rng) -> List<Music> {
     if other.played().size == length { parts.push(other) }
   }
 
+  for edit music in parts { music.add_letters(edit rng) }
   parts
 }
 
