@@ -89,14 +89,19 @@ size that the sheet gives for it.
 | `cut 9-12 pass 2` | bars 9 to 12, the second time |
 | `cut 14 pass 1 through 10 pass 2` | all that's played from the one to the other |
 | `cut 21 to 33` | bar 21 and all that's played after it, picking up again at bar 33 |
+| `cut 4 before @C to @D`, `cut 2 after @C pass 2` | the same as with those bars' numbers |
+
+Except in a range with a dash, a cut may name a bar by one of the score's letters. `1 after @C` is the
+bar next to C's own. Count along the page, through every ending and each bar of a rest, and follow no
+repeat or return. A pass is that of the bar that you count to. The sheet gives each cut by its numbers.
 
 In the output, "take the repeat, but from bar 5" counts as having taken that sign. A plain jump
 doesn't count as taking any sign, and a later sign gets its own instruction if it would lead the player
 astray. NOTES.md says what they're assumed to do at a sign that has none.
 
 In a part that has letters, each bar or rest is followed by its place from that part's nearest letter,
-as in `jump to bar 29 [4 before @C]`. It's counted along that part's own page, through every ending and
-each bar of a rest, and to the first bar of a rest that's named.
+as in `jump to bar 29 [4 before @C]`. It's counted as in a cut, but along that part's own page, and to
+the first bar of a rest.
 
 ## What's proved and what's tested
 

@@ -1,28 +1,32 @@
 // Finds the conductor's cuts in the score's playing order.
 
-import ./part { BarName, Pass }
+import ./page { Cue, Page }
+import ./part { Bar, BarName, Part, Pass, is_named }
 import ./passes
 import ./words { Mistake }
 
+// How the conductor names a bar of the score.
+pub type Reference = number(BarName) | cue(Cue)
+
 // The pass may be left out for a bar that's only played once.
-pub data Place { bar: BarName, pass: Pass? }
+pub data Place<B = BarName> { bar: B, pass: Pass? }
 
 // A cut goes through its end, or else stops short of it, as that's where the orchestra picks up.
 pub type Reach = through | to
 
-// All that's played from one place to another.
-pub data Cut { line: Int, from: Place, reach: Reach, end: Place }
+// All that's played from one place to another. It's read as a Cut<Reference>, and then numbered.
+pub data Cut<B = BarName> { line: Int, from: Place<B>, reach: Reach, end: Place<B> }
 
 // A cut's first and last positions in playing order, counted from 0.
 pub data Span { first: Size, last: Size }
 
-pub Place is Shown {
+pub Place<B: Shown> is Shown {
   fn text(self) -> Text {
     if @pass is some(pass) { "{@bar} pass {pass}" } else { "{@bar}" }
   }
 }
 
-pub Cut is Shown {
+pub Cut<B: Shown + Equal> is Shown {
   fn text(self) -> Text {
     if @reach is :through and @from == @end {
       "cut {@from}"
@@ -33,6 +37,54 @@ pub Cut is Shown {
 }
 
 fn Cut.mistake(self, message: Str) -> Mistake { Mistake { line: @line, message } }
+
+// Whether a reference is to the bar of the score that has this number.
+spec fn refers_to(reference: Reference, score: Part, name: BarName) -> Bool {
+  match reference {
+    :number(number) => number == name
+    :cue(cue) => any bar: Bar {
+      page.leads_to(cue, score, bar) and is_named(score, bar, name)
+    }
+  }
+}
+
+// Whether a cut is the one that was written, with a number for each bar.
+pub spec fn is_by_numbers(written: Cut<Reference>, score: Part, cut: Cut) -> Bool {
+  refers_to(written.from.bar, score, cut.from.bar)
+    and refers_to(written.end.bar, score, cut.end.bar)
+    and (cut.from.pass, cut.end.pass) == (written.from.pass, written.end.pass)
+    and (cut.line, cut.reach) == (written.line, written.reach)
+}
+
+pub fn by_numbers(written: Cut<Reference>, score: Page) -> Cut {
+  claim if succeeds { is_by_numbers(written, score.part, result) }
+  claim every cut: Cut {
+    if is_by_numbers(written, score.part, cut) { succeeds and result == cut }
+  }
+
+  Cut { line, from, reach, end } = written
+  Cut {
+    line,
+    from: Place { bar: number_of(from.bar, score, line), pass: from.pass },
+    reach,
+    end: Place { bar: number_of(end.bar, score, line), pass: end.pass },
+  }
+}
+
+fn number_of(reference: Reference, score: Page, line: Int) -> BarName {
+  match reference {
+    :number(name) => name
+    :cue(cue) => score.part.bar_name(score.count_out(cue)) catch miss {
+      message = match miss {
+        :no_letter => "the score has no letter {cue.letter}"
+        :off_start => "{cue} runs off the start of the score"
+        :off_end => "{cue} runs off the end of the score"
+      }
+
+      fail Mistake { line, message }
+    }
+  }
+}
 
 // The score's bars in playing order, each with its pass.
 pub type Timeline { pub readonly bars: List<BarName>, pub readonly passes: List<Int> }

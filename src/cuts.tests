@@ -9,7 +9,7 @@ fn after_cuts(music: Str, lines: Str) -> Text {
   timeline = Timeline(Unfolded(piece.parts[0]).bar_names())
   var spans = List<Span>()
   for cut in piece.cuts {
-    spans.push(timeline.locate(cut) catch e { return e.message })
+    spans.push(timeline.locate(by_numbers(cut, Page(piece.parts[0]))) catch e { return e.message })
   }
 
   kept_positions(timeline.bars.size, spans).map(at => "{timeline.bars[at]}").join(" ")
@@ -101,4 +101,28 @@ test "the cuts that a refusal suggests leave out the bars that were asked for" (
         == (score[..first] + score[resumes..]).join(" ")
     }
   }
+}
+
+const song = "0 |: @A 1-2 [1 rest 3a-4a :| [2 3b @B 5-6"
+
+test "a cut counts from a letter along the page, through every ending and each bar of a rest" {
+  expect after_cuts(song, "cut @B") == "0 1 2 3a 4a 1 2 3b 6"
+  expect after_cuts(song, "cut 1 before @A\ncut 1 after @B") == "1 2 3a 4a 1 2 3b 5"
+  expect after_cuts(song, each("cut 2 before @B", "cut 3 after @A")) == "0 1 2 3a 1 2 3b 5 6"
+  expect after_cuts(song, "cut @A pass 2 through 4 before @B pass 2") == "0 1 2 3a 4a 3b 5 6"
+  expect after_cuts(song, "cut 3a to @B") == "0 1 2 5 6"
+}
+
+test "a pass is that of the bar that's counted to, and not of the letter" {
+  expect after_cuts(song, "cut 4 before @B") == "bar 2 is played 2 times, so say which pass is cut"
+  expect after_cuts(song, "cut 4 after @A pass 2")
+    == "bar 3b has no pass 2, as it's only played once"
+}
+
+test "a count has to start at one of the score's letters, and stay on its page" {
+  expect after_cuts("1-4\npart Oboe\n@C 1-4", "cut @c") == "the score has no letter @C"
+  expect after_cuts(song, "cut 2 before @A") == "2 before @A runs off the start of the score"
+  count = each(2, 4294967296, Int.max_value())
+  expect after_cuts(song, "cut 0 to {count} after @B")
+    == "{count} after @B runs off the end of the score"
 }

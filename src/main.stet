@@ -19,7 +19,7 @@ Command is cli.Cli
 fn print_marks(text: Str) {
   piece = notation.parse(text)
   orchestra = Ensemble(piece.parts.map(part => Unfolded(part)))
-  io.write_stdout(sheet.write(orchestra, piece.cuts, plan.make(orchestra, piece.cuts)))
+  io.write_stdout(sheet.write(orchestra, plan.make(orchestra, piece.cuts)))
 }
 
 fn print_order(text: Str) {

@@ -1,17 +1,17 @@
 // Reads the librarian's file. README.md describes the notation.
 
 import unicode
-import ./cuts { Cut, Place, Reach }
+import ./cuts { Cut, Place, Reach, Reference }
 import ./draft { Draft, Goal, Symbol }
 import ./part { Part, Pass, ReturnKind }
 import ./words { Mistake, Words }
 
 // The first part is the conductor's score.
-pub data Piece { parts: List<Part>, cuts: List<Cut> } where parts.size > 0
+pub data Piece { parts: List<Part>, cuts: List<Cut<Reference>> } where parts.size > 0
 
 pub fn parse(text: Str) -> Piece {
   var parts = List<Part>(), names = Set<Text>(), open: Draft? = none
-  var cuts = List<Cut>()
+  var cuts = List<Cut<Reference>>()
   for index, line in text.trim_prefix("\u{feff}").lines() {
     var words = Words(index + 1, line)
     if words.eat("part") {
@@ -81,14 +81,18 @@ fn read_symbol(edit words: Words) -> Symbol {
   :bars(first, last, is_rest)
 }
 
-// Reads "12", "9-12 pass 2", "12 pass 1 through 14 pass 2" or "12 to 20".
-fn read_cut(edit words: Words) -> Cut {
-  (first, last) = words.range()
+// Reads "12", "9-12 pass 2", "12 pass 1 through 14 pass 2" or "4 before @C to @D".
+fn read_cut(edit words: Words) -> Cut<Reference> {
+  if words.has_dash_and_letter() {
+    fail words.mistake("a cut with a letter can't have a dash, so write \"through\" or \"to\"")
+  }
+
+  (first, last) = read_bars(edit words)
   pass = read_pass(edit words)
   var end = Place { bar: last, pass }
   reach = if first == last { read_reach(edit words) } else { none }
   if reach is some(word) {
-    (bar, other) = words.range()
+    (bar, other) = read_bars(edit words)
     if bar != other {
       fail words.mistake("expected a single bar after \"{word.name}\"")
     }
@@ -101,6 +105,13 @@ fn read_cut(edit words: Words) -> Cut {
   }
 
   Cut { line: words.line, from: Place { bar: first, pass }, reach: reach else :through, end }
+}
+
+// Reads a bar or a range, and returns its first and last bars.
+fn read_bars(edit words: Words) -> (Reference, Reference) {
+  if words.eat_cue() is some(cue) { return (:cue(cue), :cue(cue)) }
+  (first, last) = words.range()
+  (:number(first), :number(last))
 }
 
 fn read_reach(edit words: Words) -> Reach? {

@@ -1,5 +1,6 @@
 import random
 import ./composer
+import ./page { Page }
 
 fn refusal(text: Str) -> Text {
   _ = parse(text) catch e { return "{e.line}: {e.message}" }
@@ -178,17 +179,49 @@ test "a rehearsal letter has only A to Z and 0 to 9" {
   expect music_refusal("{word} 1") == "2: can't read \"{word}\""
 }
 
+fn numbered_cuts(text: Str) -> List<Text> {
+  piece = parse(text)
+  piece.cuts.map(cut => "{cut.line}: {cuts.by_numbers(cut, Page(piece.parts[0]))}")
+}
+
 test "reads each form of cut" {
-  piece = parse("cut 3\npart A\n1-9\ncut 4-5a pass 2\nCut 4 pass 1 through 9 # to the end")
-  expect piece.cuts.map(cut => "{cut.line}: {cut}")
+  expect numbered_cuts("cut 3\npart A\n1-9\ncut 4-5a pass 2\nCut 4 pass 1 through 9 # to the end")
     == ["1: cut 3", "4: cut 4 pass 2 through 5a pass 2", "5: cut 4 pass 1 through 9"]
 }
 
-expect "{parse("part A\n1\ncut 4 pass 2 TO 9").cuts[0]}" == "cut 4 pass 2 to 9"
+expect numbered_cuts("part A\n1\ncut 4 pass 2 TO 9") == ["3: cut 4 pass 2 to 9"]
+
+test "reads each way to name a bar by a letter" {
+  expect numbered_cuts(
+    "cut @c through 5\ncut 4 BEFORE @C pass 2 to 2 After @c pass 3\npart A\n1-4 @C 5-9"
+  ) == ["1: cut 5", "2: cut 1 pass 2 to 7 pass 3"]
+}
+
+test "a count from a letter has to be a number from 1 up" {
+  expect refusal(each("cut 0 before @C", "cut 1 to 00 after @C"))
+    == "1: bars are counted from 1, so for its own bar write the letter alone"
+  count = each("4a", "+4", "four", "9223372036854775808")
+  expect refusal("cut {count} after @C") == "1: can't count \"{count}\" bars from a letter"
+}
+
+test "a range with a dash can't have a letter" {
+  range = each("@A-@B", "@A–8", "3-@B", "@A - @B", "1-4 before @C", "2 after @A-9 pass 2")
+  expect refusal("cut {range}")
+    == "1: a cut with a letter can't have a dash, so write \"through\" or \"to\""
+}
 
 test "a cut that can't be read is refused" {
-  expect refusal(each("cut 1 until 4", "cut 1-2 through 4", "cut 1-2 to 4", "cut 1 pass 2 3"))
-    == "1: a cut looks like \"cut 9-12 pass 2\" or \"cut 12 pass 2 through 20\""
+  expect refusal(
+    each(
+      "cut 1 until 4",
+      "cut 1-2 through 4",
+      "cut 1-2 to 4",
+      "cut 1 pass 2 3",
+      "cut 4 before 9",
+      "cut 4 before",
+      "cut @A @B",
+    )
+  ) == "1: a cut looks like \"cut 9-12 pass 2\" or \"cut 12 pass 2 through 20\""
   expect refusal("cut 1 through 3-4") == "1: expected a single bar after \"through\""
   expect refusal("cut 1 to 3-4") == "1: expected a single bar after \"to\""
   expect refusal("cut 1 to") == "1: expected a bar number at the end of the line"

@@ -91,3 +91,23 @@ fn Page.cue_from(self, passage: Size, bar: Bar) -> Cue {
     distance: @starts[bar.passage] + bar.offset - @starts[passage],
   }
 }
+
+// Why a cue leads to no bar.
+pub type Miss = no_letter | off_start | off_end
+
+pub fn Page.count_out(self, cue: Cue) -> Bar {
+  claim if succeeds { leads_to(cue, @part, result) }
+  claim every bar: Bar {
+    if leads_to(cue, @part, bar) { succeeds and result == bar }
+  }
+
+  from = @part.passages.find_where(passage => passage.rehearsal_letter == cue.letter)
+    else fail Miss.no_letter
+  position = @starts[from].checked_add(cue.distance) else fail Miss.off_end
+  if position < 0 { fail Miss.off_start }
+
+  passage = @starts.partition_point(start => start <= position) - 1
+  offset = position - @starts[passage]
+  if offset >= @part.passages[passage].size() { fail Miss.off_end }
+  Bar { passage, offset }
+}

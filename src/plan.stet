@@ -1,17 +1,24 @@
 // Applies the cuts to every part. It takes an Ensemble, so lengths and letters have been checked.
 
-import ./cuts { Cut, Span, Timeline }
+import ./cuts { Cut, Reference, Span, Timeline }
 import ./ensemble { Ensemble, Unfolded }
 import ./markings { Markings }
-import ./part { BarName }
+import ./page { Page }
+import ./part { BarName, Part }
 import ./passes
 import ./route { Visit }
 import ./words { Mistake }
 
 pub data Plan {
+  cuts: List<Cut>,           // by bar numbers
   spans: List<Span>,         // one for each cut
   kept: List<Size>,          // the positions in playing order that everyone still plays
   markings: List<Markings>,  // one for each part
+}
+
+spec fn are_by_numbers(wanted: [Cut<Reference>], score: Part, numbered: [Cut]) -> Bool {
+  numbered.size == wanted.size
+    and every index, cut in wanted { cuts.is_by_numbers(cut, score, numbered[index]) }
 }
 
 spec fn are_sensible(wanted: [Cut], bars: [BarName], spans: [Span]) -> Bool {
@@ -20,12 +27,15 @@ spec fn are_sensible(wanted: [Cut], bars: [BarName], spans: [Span]) -> Bool {
     and any at in 0..bars.size { not spans.any(span => span.first <= at <= span.last) }
 }
 
-pub fn make(orchestra: Ensemble, wanted: [Cut]) -> Plan {
+pub fn make(orchestra: Ensemble, wanted: [Cut<Reference>]) -> Plan {
+  // A cut by letters is made as that cut by numbers.
+  claim if succeeds { are_by_numbers(wanted, orchestra.parts[0].part, result.cuts) }
+
   claim if succeeds {
     result.spans.size == wanted.size and every index in 0..wanted.size {
-      cuts.is_found_at(wanted[index], orchestra.parts[0].bar_names(), result.spans[index])
+      cuts.is_found_at(result.cuts[index], orchestra.parts[0].bar_names(), result.spans[index])
         and cuts.spares_earlier_passes(
-          wanted[index],
+          result.cuts[index],
           orchestra.parts[0].bar_names(),
           result.spans[index],
         )
@@ -54,8 +64,11 @@ pub fn make(orchestra: Ensemble, wanted: [Cut]) -> Plan {
   }
 
   // Cuts that make sense are accepted, so long as they leave a bar to play.
-  claim every meant: List<Span> {
-    if are_sensible(wanted, orchestra.parts[0].bar_names(), meant) { succeeds }
+  claim every by_numbers: List<Cut>, meant: List<Span> {
+    if are_by_numbers(wanted, orchestra.parts[0].part, by_numbers)
+        and are_sensible(by_numbers, orchestra.parts[0].bar_names(), meant) {
+      succeeds
+    }
   }
 
   // With no cuts, there's nothing to mark in any part.
@@ -64,8 +77,13 @@ pub fn make(orchestra: Ensemble, wanted: [Cut]) -> Plan {
   }
 
   timeline = Timeline(orchestra.parts[0].bar_names())
-  var spans = List<Span>()
-  for cut in wanted { spans.push(timeline.locate(cut)) }
+  score = Page(orchestra.parts[0].part)
+  var numbered = List<Cut>(), spans = List<Span>()
+  for written in wanted {
+    cut = cuts.by_numbers(written, score)
+    spans.push(timeline.locate(cut))
+    numbered.push(cut)
+  }
 
   kept = cuts.kept_positions(timeline.bars.size, spans)
   if kept.is_empty() {
@@ -73,7 +91,7 @@ pub fn make(orchestra: Ensemble, wanted: [Cut]) -> Plan {
     fail Mistake { line: last.line, message: "the cuts leave nothing to play" }
   }
 
-  Plan { spans, kept, markings: orchestra.parts.map(each => mark(each, kept)) }
+  Plan { cuts: numbered, spans, kept, markings: orchestra.parts.map(each => mark(each, kept)) }
 }
 
 spec fn is_uncut(unfolded: Unfolded, kept: [Size]) -> Bool {

@@ -1,6 +1,5 @@
 // Words the markings for the librarian, who pencils them into each part from front to back.
 
-import ./cuts { Cut }
 import ./ensemble { Ensemble }
 import ./listing { bars_text }
 import ./markings { Jump, Markings, Occasion }
@@ -11,10 +10,10 @@ import ./route
 
 const legend = "\"2nd time\" means the second time that a player gets there, with the cuts made."
 
-pub fn write(orchestra: Ensemble, wanted: [Cut], made: Plan) -> Text {
+pub fn write(orchestra: Ensemble, made: Plan) -> Text {
   var text = ""
   for index, span in made.spans {
-    text.add("{wanted[index]} ({bars_text(span.last - span.first + 1)})\n")
+    text.add("{made.cuts[index]} ({bars_text(span.last - span.first + 1)})\n")
   }
 
   text.add("Every part plays {made.kept.size} of its {bars_text(orchestra.parts[0].length())}.\n")

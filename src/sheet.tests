@@ -1,5 +1,6 @@
 import random { Rng }
 import ./composer { Music }
+import ./cuts { Cut, Reference }
 import ./ensemble { Unfolded }
 import ./notation
 import ./player
@@ -131,7 +132,18 @@ type Request { first: Int, last: Int, is_refused: Bool, line: Text, heading: Tex
 
 fn counted(bars: Int) -> Text { bars.with_noun("bar", "bars") }
 
-fn request_of(edit rng: Rng, score: [Text]) -> Request {
+// Names a bar by its number, or by counting from any of the score's letters.
+fn reference_to(edit rng: Rng, music: Music, bar: Int) -> Text {
+  if music.letters.is_empty() or rng.chance(0.3) { return music.name(bar) }
+  letter = music.letters.values()[rng.below(music.letters.size)]
+  from = music.bar_at(letter)
+  if bar < from { return "{from - bar} before {letter}" }
+  if bar > from { "{bar - from} after {letter}" } else { letter }
+}
+
+fn request_of(edit rng: Rng, music: Music) -> Request {
+  played = music.played()
+  score = played.map(bar => music.name(bar))
   pass = List.filled_by(score.size, at => score[..at + 1].count(bar => bar == score[at]))
   first = rng.below(score.size)
   reach = if rng.chance(0.6) { 4 } else { 20 }
@@ -144,20 +156,24 @@ fn request_of(edit rng: Rng, score: [Text]) -> Request {
   // The passes may be left out if both bars are only played once.
   is_once = [first, end].all(at => score.count(bar => bar == score[at]) == 1)
   is_bare = is_once and rng.chance(0.5)
-  ends = [first, end].map(at => if is_bare { "{score[at]}" } else { "{score[at]} pass {pass[at]}" })
-  in_full = "cut {ends[0]} {if is_to { "to" } else { "through" }} {ends[1]}"
+  tails = [first, end].map(at => if is_bare { "" } else { " pass {pass[at]}" })
+  ends = ["{score[first]}{tails[0]}", "{score[end]}{tails[1]}"]
+  word = if is_to { "to" } else { "through" }
+  in_full = "cut {ends[0]} {word} {ends[1]}"
+  bars = [first, end].map(at => reference_to(edit rng, music, played[at]))
+  by_letters = "cut {bars[0]}{tails[0]} {word} {bars[1]}{tails[1]}"
   as_range = "cut {score[first]}-{ends[1]}"
   is_one_pass = pass[first] == pass[end]
   Request {
     first,
     last,
     is_refused: is_one_pass and pass[first..last + 1].any(each => each < pass[first]),
-    line: if is_one_pass and not is_to and rng.chance(0.5) { as_range } else { in_full },
+    line: if is_one_pass and not is_to and rng.chance(0.5) { as_range } else { by_letters },
     heading: "{if first == end { "cut {ends[0]}" } else { in_full }} ({counted(last - first + 1)})",
   }
 }
 
-fn refused_line(orchestra: Ensemble, wanted: [Cut]) -> Int? {
+fn refused_line(orchestra: Ensemble, wanted: [Cut<Reference>]) -> Int? {
   _ = plan.make(orchestra, wanted) catch e { return e.line }
   none
 }
@@ -166,7 +182,7 @@ fn rehearse(edit rng: Rng) {
   parts = orchestra_of(edit rng)
   score = parts[0].played().map(bar => parts[0].name(bar))
   var requests = List<Request>()
-  for _ in 0..rng.between(0, 4) { requests.push(request_of(edit rng, score)) }
+  for _ in 0..rng.between(0, 4) { requests.push(request_of(edit rng, parts[0])) }
 
   // The cuts come first, so that the first of them is on line 1.
   var text = requests.map(request => "{request.line}\n").join("")
@@ -182,9 +198,8 @@ fn rehearse(edit rng: Rng) {
     return
   }
 
-  pages = write(orchestra, piece.cuts, plan.make(orchestra, piece.cuts))
-    .split_text("\n\n")
-    .map(page => "{page}")
+  pages =
+    write(orchestra, plan.make(orchestra, piece.cuts)).split_text("\n\n").map(page => "{page}")
   expect pages.size == parts.size + 1
   expect pages[0].lines().map(line => "{line}")
     == requests.map(request => request.heading) + [

@@ -1,5 +1,6 @@
 // Reads the words on one line of the notation.
 
+import ./page { Cue }
 import ./part { BarName, Pass }
 
 // Something in the librarian's file that has to be corrected.
@@ -54,6 +55,31 @@ pub fn Words.eat_letter(edit self) -> Text? {
   if @is_done() or not is_rehearsal_letter(@all[@at]) { return none }
   @at += 1
   @all[@at - 1].upper_ascii()
+}
+
+// Reads "@C", "4 before @C" or "2 after @C", if one of those comes next.
+pub fn Words.eat_cue(edit self) -> Cue? {
+  if @eat_letter() is some(letter) { return Cue { letter, distance: 0 } }
+
+  [digits, side, letter, ..] = @all[@at..] else return none
+  is_before = side.equals_no_case_ascii("before")
+  if not (is_before or side.equals_no_case_ascii("after")) or not is_rehearsal_letter(letter) {
+    return none
+  }
+
+  count = digits.parse_digits(10) else fail @mistake("can't count \"{digits}\" bars from a letter")
+  if count == 0 {
+    fail @mistake("bars are counted from 1, so for its own bar write the letter alone")
+  }
+
+  @at += 3
+  Cue { letter: letter.upper_ascii(), distance: if is_before { -count } else { count } }
+}
+
+// Whether the rest of the line has both a dash and a rehearsal letter.
+pub fn Words.has_dash_and_letter(self) -> Bool {
+  plain = @remainder().replace("–", "-")
+  plain.contains("-") and plain.replace("-", " ").words().any(is_rehearsal_letter)
 }
 
 pub fn Words.remainder(self) -> Text { @all[@at..].join(" ") }
