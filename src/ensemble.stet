@@ -91,19 +91,61 @@ fn find_mismatches(parts: [Unfolded]) -> List<Mismatch> {
   claim result.is_empty() == letters_agree(parts)
 
   var mismatches = List<Mismatch>(), firsts = Map<Text, Length>()
-  for each in parts {
-    var is_reported = false
-    for letter, bars in each.arrivals() {
-      found = Length { name: each.part.name, bars }
-      expected = firsts.get_or_insert(letter, found)
-      if expected.bars != bars and not is_reported {
-        mismatches.push(Mismatch { letter, found, expected })
-        is_reported = true
-      }
+  for at, each in parts {
+    invariant every letter, first in firsts {
+      any one in parts { bars_before(one, letter) == first.bars }
     }
+
+    invariant if mismatches.is_empty() {
+      every done in 0..at, letter: Text {
+        if bars_before(parts[done], letter) is some(bars) { firsts.get(letter)?.bars == bars }
+      }
+    } else {
+      not letters_agree(parts)
+    }
+
+    if compare(each, edit firsts) is some(mismatch) { mismatches.push(mismatch) }
   }
 
   mismatches
+}
+
+// `firsts` has each letter so far, as reached by the first part that has it. This adds the part's
+// new letters, even those that come after its first mismatch.
+fn compare(unfolded: Unfolded, edit firsts: Map<Text, Length>) -> Mismatch? {
+  claim every letter: Text {
+    firsts.get(letter)?.bars == ((old firsts).get(letter)?.bars else bars_before(unfolded, letter))
+  }
+
+  claim if result is some(mismatch) {
+    bars_before(unfolded, mismatch.letter) == mismatch.found.bars
+      and (old firsts).get(mismatch.letter)?.bars == mismatch.expected.bars
+      and mismatch.found.bars != mismatch.expected.bars
+  } else {
+    every letter: Text {
+      if bars_before(unfolded, letter) is some(bars) { firsts.get(letter)?.bars == bars }
+    }
+  }
+
+  name = unfolded.part.name
+  arrivals = unfolded.arrivals()
+  for letter, bars in arrivals {
+    invariant every other: Text {
+      firsts.get(other)?.bars
+        == ((old firsts).get(other)?.bars
+          else if _rest.has(other) { none } else { arrivals.get(other) })
+    }
+
+    if not firsts.has(letter) { firsts[letter] = Length { name, bars } }
+  }
+
+  for letter, bars in arrivals {
+    if firsts.get(letter) is some(expected) and expected.bars != bars {
+      return Mismatch { letter, found: Length { name, bars }, expected }
+    }
+  }
+
+  none
 }
 
 // Parts that all play the same number of bars, and reach their letters together. The first is the

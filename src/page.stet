@@ -43,9 +43,17 @@ pub type Page {
   pub readonly part: read Part,
   starts: List<Int>,     // for each passage, the number of bars that are printed before it
   lettered: List<Size>,  // the passages that have a rehearsal letter, in order
+  length: Int,           // the number of bars that are printed
 }
   claim @starts.size == @part.passages.size
   claim every at, start in @starts { start == start_of(@part, at) }
+  claim every at, start in @starts {
+    start + size_of(@part, at) == (@starts.get(at + 1) else @length)
+  }
+  claim every at, start in @starts { 0 <= start and start + size_of(@part, at) <= @length }
+  claim every later in 0..@starts.size, earlier in 0..later {
+    @starts[earlier] + size_of(@part, earlier) <= @starts[later]
+  }
   claim every later in 0..@lettered.size, earlier in 0..later {
     @lettered[earlier] < @lettered[later]
   }
@@ -57,14 +65,14 @@ pub type Page {
 pub fn Page.new(part: Part) -> Page {
   claim result.part == part
 
-  var starts = List<Int>(), lettered = List<Size>(), start = 0
+  var starts = List<Int>(), lettered = List<Size>(), length = 0
   for at, passage in part.passages {
-    starts.push(start)
+    starts.push(length)
     if passage.rehearsal_letter is not none { lettered.push(at) }
-    start += passage.size()
+    length += passage.size()
   }
 
-  Page { part, starts, lettered }
+  Page { part, starts, lettered, length }
 }
 
 // Returns a bar's place from the nearest letter, or none if the part has no letters.
@@ -92,6 +100,12 @@ fn Page.cue_from(self, passage: Size, bar: Bar) -> Cue {
   }
 }
 
+// So a place in a cut or an instruction can only mean one bar.
+pub proof fn cue_is_unambiguous(cue: Cue, part: Part, one: Bar, other: Bar) {
+  require leads_to(cue, part, one) and leads_to(cue, part, other)
+  claim one == other
+}
+
 // Why a cue leads to no bar.
 pub type Miss = no_letter | off_start | off_end
 
@@ -103,11 +117,10 @@ pub fn Page.count_out(self, cue: Cue) -> Bar {
 
   from = @part.passages.find_where(passage => passage.rehearsal_letter == cue.letter)
     else fail Miss.no_letter
-  position = @starts[from].checked_add(cue.distance) else fail Miss.off_end
-  if position < 0 { fail Miss.off_start }
+  if cue.distance < -@starts[from] { fail Miss.off_start }
+  if cue.distance >= @length - @starts[from] { fail Miss.off_end }
 
+  position = @starts[from] + cue.distance
   passage = @starts.partition_point(start => start <= position) - 1
-  offset = position - @starts[passage]
-  if offset >= @part.passages[passage].size() { fail Miss.off_end }
-  Bar { passage, offset }
+  Bar { passage, offset: position - @starts[passage] }
 }
