@@ -5,6 +5,7 @@ import io
 import ./ensemble { Disagreement, Ensemble, Unfolded }
 import ./listing
 import ./notation
+import ./part { Part }
 import ./plan
 import ./sheet
 import ./words { Mistake }
@@ -16,14 +17,21 @@ type Command =
 
 Command is cli.Cli
 
+// This moves the parts, where `map` would copy each of their passages.
+fn unfold_all(take parts: List<Part>) -> List<Unfolded> {
+  var unfolded = List<Unfolded>()
+  for each in take parts { unfolded.push(Unfolded(each)) }
+  unfolded
+}
+
 fn print_marks(text: Str) {
   piece = notation.parse(text)
-  orchestra = Ensemble(piece.parts.map(part => Unfolded(part)))
+  orchestra = Ensemble(unfold_all(piece.parts))
   io.write_stdout(sheet.write(orchestra, plan.make(orchestra, piece.cuts)))
 }
 
 fn print_order(text: Str) {
-  parts = notation.parse(text).parts.map(part => Unfolded(part))
+  parts = unfold_all(notation.parse(text).parts)
 
   // The listing comes first, since it's how the librarian finds where the parts differ.
   io.write_stdout(parts.map(part => listing.playing_order(part)).join("\n"))
