@@ -18,3 +18,24 @@ grep -qF 'Every part plays 96000 of its 100000 bars.' out
 
 "$PROGRAM" order in > out
 [ "$(grep -c ': 100000 bars$' out)" = 100 ]
+
+# The same music and cuts, with 5,000 rehearsal letters in each part.
+awk 'BEGIN {
+  for (part = 0; part < 100; part++) {
+    print "part P" part
+    for (n = 1; n <= 50000; n += 10) {
+      if (part % 2 == 0) print "@" n " |: " n "-" n + 3 " rest " n + 4 "-" n + 9 " :|"
+      else print "@" n " " 2 * n - 1 "-" 2 * n + 18
+    }
+  }
+  for (n = 1; n <= 50000; n += 50) print "cut 2 after @" n " pass 2 to 4 before @" n + 10 " pass 2"
+}' > in
+
+"$PROGRAM" marks in > out
+grep -qF 'cut 49953 pass 2 to 49957 pass 2 (4 bars)' out
+grep -qF 'Every part plays 96000 of its 100000 bars.' out
+[ "$(grep -c '\[9 before @[0-9]*\]: jump to bar [0-9]* \[4 before @[0-9]*\]' out)" = 50000 ]
+[ "$(grep -c '\[4 after @[0-9]*\], 2nd time only: count 4 bars instead of 6' out)" = 50000 ]
+
+"$PROGRAM" order in > out
+[ "$(grep -c ': 100000 bars$' out)" = 100 ]
