@@ -1,7 +1,10 @@
 # Notes
 
 ## Open questions
-None.
+- **May the refusal of a `through` cut change, where it suggests a pass above 65535?** In
+  `|: 1 :|x65535 2 D.C. with repeats`, it suggests `cut 1 pass 65536 through 2 pass 2`, which can't be
+  read. It's left so, since a file without letters or `to` has to get the answer that it always did. It
+  could suggest cuts with `to` instead, which never name such a pass.
 
 ## Rules that must always hold
 1. Following the new markings, every part plays the same sequence of bars.
@@ -15,8 +18,9 @@ None.
 9. A cut by letters leaves out the same bars as that cut by numbers.
 
 ## Other rules
-- Words of the notation and the letters of bars may be in upper or lower case, and a range may use an
-  en dash. A line ends with LF or CR LF, and a CR alone counts as a space.
+- Words of the notation, the letters of bars and rehearsal letters may be in upper or lower case, and a
+  range may use an en dash. Rehearsal letters are printed in capitals. A line ends with LF or CR LF,
+  and a CR alone counts as a space.
 - A part may begin at any bar number, such as 0 for an upbeat. After that, a number that's skipped
   or used twice is refused. Bars with different letters may share a number. After a shorter ending,
   the numbers may leap ahead to go on from the longest, as in `[1 2a-5a :| [2 2b 6`, but not within a
@@ -40,12 +44,11 @@ None.
 - Each letter is compared with the first part in the file that has it, by the bars that are played
   before it's first reached. The report has one line for each part that differs, about the first such
   letter that it plays. Those lines follow any report of lengths.
-- A place such as `4 before @C` is counted along the page, through every ending and each bar of a
-  rest. A cut counts in the score, and is refused for a letter that the score lacks, a count of 0 or a
-  count that runs off either end. An instruction counts in its own part, from the nearest letter, and
-  says "after" in a tie.
+- A cut is refused for a letter that the score lacks, a count of 0 or a count that runs off either end
+  of the score. So is one with both a letter and a dash.
+- An instruction says "after" for a bar that's as near to two letters.
 - A bar's passes count on after a return, and a second ending is on its pass 1 when it's first reached.
-- `cut X to Y` doesn't cut Y, and is refused unless Y is played later than X.
+- `cut X to Y` is refused unless Y is played later than X. Another cut may still take out Y.
 - A cut whose ends name the same pass is refused if it would take out a bar on an earlier pass. The
   message gives two cuts that leave out the same bars, to write if it was meant.
 - A cut whose ends are on two different passes is taken as written. So in `|: 1-8 :| |: 9-16 :|x3`,

@@ -111,40 +111,50 @@ of NOTES.md apart from the code that follows them.
 
 Proved, for every part that's accepted:
 - Its repeats don't overlap, each sign leads to a bar of the part, and no two bars have the same name.
+- No rehearsal letter is on two bars, and a place such as `4 before @C` can only mean one bar.
 - No return uses a Segno, a Fine or a To Coda in an ending that has a `:|`.
 - Unfolding it ends, and can only crash by running out of memory.
 - Its playing order is the one that its signs give. That has every bar of each stretch that's played,
   under its printed number.
 
 Proved, for every run that doesn't crash:
-- Parts are accepted for cutting exactly when their unfolded lengths all agree.
+- Parts are accepted for cutting exactly when their unfolded lengths all agree, and no two of them
+  first reach the same letter after different numbers of bars.
+- A cut by letters is made as the cut by the numbers of the bars that it counts to in the score, with
+  the same passes.
 - Cuts are accepted if each names a stretch of the score and spares earlier passes, and a bar is left.
-- A cut that's accepted begins and ends at the bars and passes that it names. If both ends are on the
-  same pass, it takes out no bar on an earlier pass. So cuts that each lie on one later pass leave the
-  score's whole first pass intact.
+- A cut that's accepted begins and ends at the bars and passes that it names, or with `to`, ends just
+  before the second. If both name the same pass, it takes out no bar on an earlier pass. So cuts that
+  each name one later pass at both ends leave the score's whole first pass intact.
 - Every part keeps the same positions in its playing order: all those that are in no cut, in order.
 - A player who obeys the marks, and the printed signs where there's no mark, plays just those bars and
   then stops. They enter a long rest only as a whole, and count just the bars that are left of it,
   which are never more than are printed.
 - Each jump that they meet is needed, and is right about the sign that it overrules.
 - With no cuts, no part gets any marks.
+- The place that's worked out for a bar counts out to that very bar, from the part's nearest letter,
+  and is after it in a tie. Every bar has one if the part has a letter. Printing it beside the right
+  bar is only tested.
 
 Only tested:
-- Reading the notation: that each bar and sign is put where it was written, and that mistakes are
-  refused with their line. Made-up parts are compared with an order that's worked out another way, which
-  also tests src/signs.stet. They have lettered bars, any first number, signs inside repeats and last
-  endings, and returns that share a sign. With a sign left out, moved or doubled, each has to be refused,
-  or else play all of its bars and obey all of its signs. So does each run of three simple forms, with
-  a Segno, a Fine or a To Coda at every place in it.
+- Reading the notation: that each bar, sign and letter is put where it was written, and that mistakes
+  are refused with their line. Made-up parts are compared with an order that's worked out another way,
+  which also tests src/signs.stet. They have lettered bars, any first number, signs inside repeats and
+  last endings, and returns that share a sign. With a sign left out, moved or doubled, each has to be
+  refused, or else play all of its bars and obey all of its signs. So does each run of three simple
+  forms, with a Segno, a Fine or a To Coda at every place in it.
 - The wording of the marks. A separate test player reads the printed instructions for random parts and
-  cuts, and has to play the right bars, need every instruction, and find each sign that one names. The
-  size of each cut and the number of bars that are left are checked too.
-- What `pencil order` prints, and that the report of lengths names just the parts that differ.
+  cuts, and has to play the right bars, need every instruction, find each sign that one names, and
+  count out each place in square brackets. The size of each cut and the number of bars that are left
+  are checked too.
+- That the cuts which a refusal suggests leave out the bars that were asked for.
+- What `pencil order` prints, and that the reports of lengths and letters name just the parts that
+  differ, each with the first wrong letter that it plays.
 - Reading the file, printing and the exit codes.
 
 Outside unfolding, indexes and arithmetic are checked as the program runs, so a bug there would stop it.
 
 Only lengths and letters are compared, so two slips in one part that cancel out aren't noticed, unless
 a letter that it shares is first reached between them. 100 parts of 100,000 bars with 1,000 cuts take
-about two seconds. Memory grows by about 160 bytes for each bar of the playing order, and by about 50
-more for each further part.
+about three seconds, even with 5,000 letters in each. Memory grows by about 160 bytes for each bar of
+the playing order, and by about 50 more for each further part.
