@@ -79,7 +79,21 @@ pub fn make(orchestra: Ensemble, wanted: [Cut<Reference>]) -> Plan {
   timeline = Timeline(orchestra.parts[0].bar_names())
   score = Page(orchestra.parts[0].part)
   var numbered = List<Cut>(), spans = List<Span>()
-  for written in wanted {
+  for at, written in wanted {
+    invariant numbered.size == at and spans.size == at
+    invariant every done in 0..at {
+      cuts.is_by_numbers(wanted[done], score.part, numbered[done])
+        and cuts.is_sensible(numbered[done], timeline.bars, spans[done])
+    }
+
+    // There's only one way to read each cut, so these are the ones that were meant.
+    invariant every by_numbers: List<Cut>, meant: List<Span> {
+      if are_by_numbers(wanted, score.part, by_numbers)
+          and are_sensible(by_numbers, timeline.bars, meant) {
+        every done in 0..at { spans[done] == meant[done] }
+      }
+    }
+
     cut = cuts.by_numbers(written, score)
     spans.push(timeline.locate(cut))
     numbered.push(cut)
