@@ -1,10 +1,11 @@
 # Notes
 
 ## Open questions
-- **May the refusal of a `through` cut change, where it suggests a pass above 65535?** In
-  `|: 1 :|x65535 2 D.C. with repeats`, it suggests `cut 1 pass 65536 through 2 pass 2`, which can't be
-  read. It's left so, since a file without letters or `to` has to get the answer that it always did. It
-  could suggest cuts with `to` instead, which never name such a pass.
+- **Which bars does a range with `every pass` mean, if a repeat sign, an ending or a return is inside
+  it?** It's taken to mean the bars that are printed from its first to its last, and no others. So in
+  `|: 1-8 :| 9-12`, `cut 7-10 every pass` leaves out 7-8 twice and 9-10 once, and 1-6 are still played
+  twice. It could follow the playing order instead, as other cuts do, but would then take out 1-6 on one
+  pass and not on the other. Or such a range could be refused.
 
 ## Rules that must always hold
 1. Following the new markings, every part plays the same sequence of bars.
@@ -16,6 +17,8 @@
 7. No cut is made while two parts first reach the same letter at different points in the music.
 8. A place in square brackets, counted out in that part, is the very bar named beside it.
 9. A cut by letters leaves out the same bars as that cut by numbers.
+10. A bar that's cut on every pass is never played.
+11. A file that doesn't use `every pass` gets the answer that it got before those words were added.
 
 ## Other rules
 - Words of the notation, the letters of bars and rehearsal letters may be in upper or lower case, and a
@@ -48,12 +51,17 @@
   of the score. So is one with both a letter and a dash.
 - An instruction says "after" for a bar that's as near to two letters.
 - A bar's passes count on after a return, and a second ending is on its pass 1 when it's first reached.
-- `cut X to Y` is refused unless Y is played later than X. Another cut may still take out Y.
+- `cut X to Y` is refused unless Y is played later than X, or with `every pass`, is printed later.
+  Another cut may still take out Y.
+- A cut with `every pass` is refused if it runs backwards on the page, has those words twice or anywhere
+  but at the end of its line, or has a pass number as well.
 - A cut whose ends name the same pass is refused if it would take out a bar on an earlier pass. The
-  message gives two cuts that leave out the same bars, to write if it was meant.
+  message gives two cuts that leave out the same bars, to write if it was meant. For a `through` cut they
+  may name a pass above 65535, which can't be read, but no music has so many.
 - A cut whose ends are on two different passes is taken as written. So in `|: 1-8 :| |: 9-16 :|x3`,
   `cut 5 pass 2 through 12 pass 3` takes out all of 9-16 pass 1.
-- Cuts may come in any order, and may touch or overlap. They all refer to the uncut score.
+- Cuts may come in any order, and may touch or overlap. They all refer to the uncut score, and the
+  size that the sheet gives for each includes any bars that another cut takes out too.
 - Cuts that leave no bar to play are refused.
 - The markings assume that a player remembers only the signs that they took. So a repeat, a Fine or
   a To Coda that a jump has put out of step gets a mark of its own, and a sign that's never reached
