@@ -1,24 +1,35 @@
-// Finds the conductor's cuts in the score's playing order.
+// Finds the conductor's cuts in the score's playing order, or for those on every pass, on its page.
 
 import ./page { Cue, Page }
-import ./part { Bar, BarName, Part, Pass, is_named }
+import ./part { Bar, BarName, Part, Pass, is_bar_called, is_named }
 import ./passes
 import ./words { Mistake }
 
 // How the conductor names a bar of the score.
 pub type Reference = number(BarName) | cue(Cue)
 
-// The pass may be left out for a bar that's only played once.
+// The pass may be left out for a bar that's only played once, or that's cut on every pass.
 pub data Place<B = BarName> { bar: B, pass: Pass? }
 
 // A cut goes through its end, or else stops short of it, as that's where the orchestra picks up.
 pub type Reach = through | to
 
-// All that's played from one place to another. It's read as a Cut<Reference>, and then numbered.
-pub data Cut<B = BarName> { line: Int, from: Place<B>, reach: Reach, end: Place<B> }
+// All that's played from one place to another, or on every pass, all that's printed from the one to
+// the other. It's read as a Cut<Reference>, and then numbered.
+pub data Cut<B = BarName> {
+  line: Int,
+  from: Place<B>,
+  reach: Reach,
+  end: Place<B>,
+  is_every_pass: Bool,
+} where not is_every_pass or (from.pass is none and end.pass is none)
 
 // A cut's first and last positions in playing order, counted from 0.
 pub data Span { first: Size, last: Size }
+
+// Where a cut was found. One on every pass is kept as its two ends on the page. With a Span for
+// each pass, the work would grow as the square of their number.
+pub type Extent = played(Span) | printed(from: Bar, reach: Reach, end: Bar)
 
 pub Place<B: Shown> is Shown {
   fn text(self) -> Text {
@@ -28,15 +39,22 @@ pub Place<B: Shown> is Shown {
 
 pub Cut<B: Shown + Equal> is Shown {
   fn text(self) -> Text {
+    when = if @is_every_pass { " every pass" } else { "" }
     if @reach is :through and @from == @end {
-      "cut {@from}"
+      "cut {@from}{when}"
     } else {
-      "cut {@from} {@reach.name} {@end}"
+      "cut {@from} {@reach.name} {@end}{when}"
     }
   }
 }
 
 fn Cut.mistake(self, message: Str) -> Mistake { Mistake { line: @line, message } }
+
+fn Cut.no_such_bar(self, bar: BarName) -> Mistake { @mistake("the score has no bar {bar}") }
+
+fn takes_out_nothing(cut: Cut) -> Mistake {
+  cut.mistake("this cut takes out nothing, as it picks up again at bar {cut.from} itself")
+}
 
 // Whether a reference is to the bar of the score that has this number.
 spec fn refers_to(reference: Reference, score: Part, name: BarName) -> Bool {
@@ -54,6 +72,7 @@ pub spec fn is_by_numbers(written: Cut<Reference>, score: Part, cut: Cut) -> Boo
     and refers_to(written.end.bar, score, cut.end.bar)
     and (cut.from.pass, cut.end.pass) == (written.from.pass, written.end.pass)
     and (cut.line, cut.reach) == (written.line, written.reach)
+    and cut.is_every_pass == written.is_every_pass
 }
 
 pub fn by_numbers(written: Cut<Reference>, score: Page) -> Cut {
@@ -62,12 +81,13 @@ pub fn by_numbers(written: Cut<Reference>, score: Page) -> Cut {
     if is_by_numbers(written, score.part, cut) { succeeds and result == cut }
   }
 
-  Cut { line, from, reach, end } = written
+  Cut { line, from, reach, end, is_every_pass } = written
   Cut {
     line,
     from: Place { bar: number_of(from.bar, score, line), pass: from.pass },
     reach,
     end: Place { bar: number_of(end.bar, score, line), pass: end.pass },
+    is_every_pass,
   }
 }
 
@@ -125,7 +145,7 @@ pub spec fn spares_earlier_passes(cut: Cut, bars: [BarName], span: Span) -> Bool
   }
 }
 
-pub spec fn is_sensible(cut: Cut, bars: [BarName], span: Span) -> Bool {
+spec fn is_sensible(cut: Cut, bars: [BarName], span: Span) -> Bool {
   is_found_at(cut, bars, span) and spares_earlier_passes(cut, bars, span)
 }
 
@@ -136,7 +156,7 @@ fn Timeline.position(self, place: Place, cut: Cut) -> Size {
   }
 
   times = @bars.count(bar => bar == place.bar)
-  if times == 0 { fail cut.mistake("the score has no bar {place.bar}") }
+  if times == 0 { fail cut.no_such_bar(place.bar) }
   if place.pass is none and times > 1 {
     fail cut.mistake("bar {place.bar} is played {times} times, so say which pass is cut")
   }
@@ -150,7 +170,7 @@ fn Timeline.position(self, place: Place, cut: Cut) -> Size {
   fail cut.mistake("bar {place.bar} has no pass {pass}, as it's only played {often}")
 }
 
-pub fn Timeline.locate(self, cut: Cut) -> Span {
+fn Timeline.locate(self, cut: Cut) -> Span {
   claim if succeeds { is_found_at(cut, @bars, result) }
   claim if succeeds { spares_earlier_passes(cut, @bars, result) }
   claim every span: Span {
@@ -163,9 +183,7 @@ pub fn Timeline.locate(self, cut: Cut) -> Span {
     fail cut.mistake("this cut runs backwards: bar {cut.end} is played before bar {cut.from}")
   }
 
-  if cut.reach is :to and end == first {
-    fail cut.mistake("this cut takes out nothing, as it picks up again at bar {cut.from} itself")
-  }
+  if cut.reach is :to and end == first { fail takes_out_nothing(cut) }
 
   // After a D.C., a bar's pass 2 can be much later than the conductor had in mind.
   if cut.from.pass is some(pass) and cut.end.pass == pass {
@@ -190,23 +208,79 @@ fn Timeline.spills_over(self, cut: Cut, at: Size) -> Mistake {
   )
 }
 
-// `kept` has each position that's in no span, once and in order, and nothing else.
-pub spec fn is_what_remains(kept: [Size], length: Int, spans: [Span]) -> Bool {
-  (every index in 1..kept.size { kept[index - 1] < kept[index] })
-    and (every at in kept { at < length })
-    and every at in 0..length {
-      kept.has(at) == not spans.any(span => span.first <= at <= span.last)
-    }
+// Whether an extent is what a cut means, in a score that plays these bars.
+pub spec fn means(cut: Cut, score: Part, bars: [BarName], extent: Extent) -> Bool {
+  match extent {
+    :played(span) => not cut.is_every_pass and is_sensible(cut, bars, span)
+    :printed(from, reach, end) => cut.is_every_pass
+      and is_bar_called(score, from, cut.from.bar)
+      and is_bar_called(score, end, cut.end.bar)
+      and reach == cut.reach
+      and (from < end or (from == end and reach is :through))
+  }
 }
 
-// Returns the positions that are still played, in order. Cuts may overlap.
-pub fn kept_positions(length: Size, spans: [Span]) -> List<Size> {
-  claim is_what_remains(result, length, spans)
-  claim if spans.size == 0 { result == range_list(0, length) }
+pub fn extent_of(cut: Cut, score: Part, timeline: Timeline) -> Extent {
+  claim if succeeds { means(cut, score, timeline.bars, result) }
+  claim every extent: Extent {
+    if means(cut, score, timeline.bars, extent) { succeeds and result == extent }
+  }
+
+  if not cut.is_every_pass { return :played(timeline.locate(cut)) }
+
+  from = score.bar_called(cut.from.bar) else fail cut.no_such_bar(cut.from.bar)
+  end = score.bar_called(cut.end.bar) else fail cut.no_such_bar(cut.end.bar)
+  if end < from {
+    fail cut.mistake("this cut runs backwards: bar {cut.end} is printed before bar {cut.from}")
+  }
+
+  if cut.reach is :to and end == from { fail takes_out_nothing(cut) }
+  :printed(from, cut.reach, end)
+}
+
+// Whether a cut takes out the bar that the score plays at this position.
+fn Extent.covers(self, at: Size, bar: Bar) -> Bool {
+  match self {
+    :played(span) => span.first <= at <= span.last
+    :printed(from, :through, end) => from <= bar <= end
+    :printed(from, :to, end) => from <= bar < end
+  }
+}
+
+// Returns how many of the score's bars a cut takes out, on all passes together.
+pub fn Extent.size_in(self, bars: [Bar]) -> Int {
+  if self is :played(span) { return span.last - span.first + 1 }
+
+  var size = 0
+  for at, bar in bars {
+    if @covers(at, bar) { size += 1 }
+  }
+
+  size
+}
+
+pub spec fn is_cut(extents: [Extent], at: Int, bar: Bar) -> Bool {
+  extents.any(extent => match extent {
+    :played(span) => span.first <= at <= span.last
+    :printed(from, reach, end) => from <= bar and (bar < end or (bar == end and reach is :through))
+  })
+}
+
+// `kept` has each position that's in no cut, once and in order, and nothing else.
+pub spec fn is_what_remains(kept: [Size], bars: [Bar], extents: [Extent]) -> Bool {
+  (every index in 1..kept.size { kept[index - 1] < kept[index] })
+    and (every at in kept { at < bars.size })
+    and every at in 0..bars.size { kept.has(at) == not is_cut(extents, at, bars[at]) }
+}
+
+// Returns the positions of the score's bars that are still played, in order. Cuts may overlap.
+pub fn kept_positions(bars: [Bar], extents: [Extent]) -> List<Size> {
+  claim is_what_remains(result, bars, extents)
+  claim if extents.size == 0 { result == range_list(0, bars.size) }
 
   var kept = List<Size>()
-  for at in 0..length {
-    if not spans.any(span => span.first <= at <= span.last) { kept.push(at) }
+  for at, bar in bars {
+    if not extents.any(extent => extent.covers(at, bar)) { kept.push(at) }
   }
 
   kept

@@ -6,13 +6,15 @@ import ./notation
 // Returns the bars that are left, or the reason that a cut is refused.
 fn after_cuts(music: Str, lines: Str) -> Text {
   piece = notation.parse("part Score\n{music}\n{lines}")
-  timeline = Timeline(Unfolded(piece.parts[0]).bar_names())
-  var spans = List<Span>()
-  for cut in piece.cuts {
-    spans.push(timeline.locate(by_numbers(cut, Page(piece.parts[0]))) catch e { return e.message })
+  score = Unfolded(piece.parts[0])
+  timeline = Timeline(score.bar_names())
+  var extents = List<Extent>()
+  for written in piece.cuts {
+    cut = by_numbers(written, Page(score.part)) catch e { return e.message }
+    extents.push(extent_of(cut, score.part, timeline) catch e { return e.message })
   }
 
-  kept_positions(timeline.bars.size, spans).map(at => "{timeline.bars[at]}").join(" ")
+  kept_positions(score.bars(), extents).map(at => "{timeline.bars[at]}").join(" ")
 }
 
 const dance = "1 |: 2-4 :| 5-6"
@@ -125,4 +127,39 @@ test "a count has to start at one of the score's letters, and stay on its page" 
   count = each(2, 4294967296, Int.max_value())
   expect after_cuts(song, "cut 0 to {count} after @B")
     == "{count} after @B runs off the end of the score"
+}
+
+test "a cut on every pass leaves out its bars each time that they're played" {
+  expect after_cuts("{dance} D.C.", "cut 3 every pass") == "1 2 4 2 4 5 6 1 2 4 5 6"
+  expect after_cuts(dance, "cut {each("2-3", "2 through 3", "2 to 4")} every pass") == "1 4 4 5 6"
+  expect after_cuts(dance, "cut 5-6 every pass") == "1 2 3 4 2 3 4"
+}
+
+test "a cut on every pass goes along the page, and follows no repeat or return" {
+  expect after_cuts(dance, "cut 4-5 every pass") == "1 2 3 2 3 6"
+  expect after_cuts(dance, "cut 4 to 5 every pass") == "1 2 3 2 3 5 6"
+  expect after_cuts(dance, "cut 1 to 3 every pass") == "3 4 3 4 5 6"
+  expect after_cuts("1-2 To Coda 3-4 D.C. al Coda Coda 5-6", "cut 4-5 every pass") == "1 2 3 1 2 6"
+}
+
+test "a cut on every pass takes out the endings that are printed between its ends" {
+  expect after_cuts(song, "cut 2 to @B every pass") == "0 1 1 5 6"
+  expect after_cuts(song, "cut 2 through 3a every pass") == "0 1 4a 1 3b 5 6"
+  expect after_cuts(song, "cut 4a-3b every pass") == "0 1 2 3a 1 2 5 6"
+  expect after_cuts("1 [2 2 :| [1 3 :| [3 4", "cut 2-3 every pass") == "1 1 1 4"
+}
+
+test "a cut on every pass may touch or overlap others" {
+  expect after_cuts(dance, "cut 3 every pass\ncut 3-4 pass 2\ncut 2-3 every pass") == "1 4 5 6"
+  expect after_cuts(dance, "cut 2 to 3 every pass\ncut 3 every pass\ncut 1") == "4 4 5 6"
+}
+
+test "a cut on every pass has to name a stretch of the page" {
+  expect after_cuts(dance, "cut {each("7", "5-7", "5 to 7", "7-8")} every pass")
+    == "the score has no bar 7"
+  expect after_cuts(song, "cut 3 every pass") == "the score has no bar 3"
+  expect after_cuts(dance, "cut {each("4-2", "4 to 2")} every pass")
+    == "this cut runs backwards: bar 2 is printed before bar 4"
+  expect after_cuts(dance, "cut 3 to 3 every pass")
+    == "this cut takes out nothing, as it picks up again at bar 3 itself"
 }

@@ -81,7 +81,7 @@ fn read_symbol(edit words: Words) -> Symbol {
   :bars(first, last, is_rest)
 }
 
-// Reads "12", "9-12 pass 2", "12 pass 1 through 14 pass 2" or "4 before @C to @D".
+// Reads "12", "9-12 pass 2", "12 pass 1 through 14 pass 2" or "4 before @C to @D every pass".
 fn read_cut(edit words: Words) -> Cut<Reference> {
   if words.has_dash_and_letter() {
     fail words.mistake("a cut with a letter can't have a dash, so write \"through\" or \"to\"")
@@ -100,11 +100,21 @@ fn read_cut(edit words: Words) -> Cut<Reference> {
     end = Place { bar, pass: read_pass(edit words) }
   }
 
+  is_every_pass = words.eat("every pass")
+  if is_every_pass and not words.is_done() {
+    fail words.mistake("\"every pass\" comes once, at the end of the line")
+  }
+
+  if is_every_pass and (pass is not none or end.pass is not none) {
+    fail words.mistake("a cut with \"every pass\" can't have a pass number as well")
+  }
+
   if not words.is_done() {
     fail words.mistake("a cut looks like \"cut 9-12 pass 2\" or \"cut 12 pass 2 through 20\"")
   }
 
-  Cut { line: words.line, from: Place { bar: first, pass }, reach: reach else :through, end }
+  from = Place { bar: first, pass }
+  Cut { line: words.line, from, reach: reach else :through, end, is_every_pass }
 }
 
 // Reads a bar or a range, and returns its first and last bars.

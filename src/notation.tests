@@ -228,3 +228,29 @@ test "a cut that can't be read is refused" {
   expect refusal("cut 1 pass") == "1: expected the number of a pass at the end of the line"
   expect refusal("part A\n1\ncut 1\n2") == "4: expected a line such as \"part Violin I\""
 }
+
+test "reads \"every pass\" at the end of each form of cut, in either case" {
+  expect numbered_cuts(
+    "cut 3 EVERY Pass # both\ncut 4-5 every pass\ncut 1 before @C to @C every  pass\npart A\n1-4 @C 5"
+  ) == ["1: cut 3 every pass", "2: cut 4 through 5 every pass", "3: cut 4 to 5 every pass"]
+}
+
+test "\"every pass\" is refused anywhere else in a cut" {
+  tail = each("through 3", "to 3 every pass", "every pass", "2", "pass 2")
+  expect refusal("\ncut 2 every pass {tail}")
+    == "2: \"every pass\" comes once, at the end of the line"
+  expect refusal(each("cut every pass", "cut every pass 2", "cut 2 to every pass 3"))
+    == "1: can't read \"every\""
+}
+
+test "a cut on every pass can't have a pass number" {
+  bars = each("2 pass 1", "2-3 pass 2", "2 pass 1 through 3", "2 to 3 pass 1")
+  expect refusal("cut {bars} every pass")
+    == "1: a cut with \"every pass\" can't have a pass number as well"
+}
+
+test "\"every\" means nothing without \"pass\"" {
+  expect refusal(
+    each("cut 2 every", "cut 2 every time", "cut 2 pass 1 every", "cut 2 every # pass")
+  ) == "1: a cut looks like \"cut 9-12 pass 2\" or \"cut 12 pass 2 through 20\""
+}

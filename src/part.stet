@@ -34,6 +34,8 @@ pub fn Passage.bar_name(self, offset: Size) -> BarName {
 // One printed bar, as its passage's index and the number of bars before it in that passage.
 pub data Bar { passage: Size, offset: Size }
 
+pub Bar is Ordered  // in page order
+
 // Signs refer to passages by their index in the part.
 pub data Repeat {
   start: Size,
@@ -178,6 +180,20 @@ pub fn Part.bar_name(self, bar: Bar) -> BarName {
   claim is_named(self, bar, result)
 
   @passages[bar.passage].bar_name(bar.offset)
+}
+
+// Whether the part has this bar, and it goes by this name.
+pub spec fn is_bar_called(part: Part, bar: Bar, name: BarName) -> Bool {
+  bar.offset < size_of(part, bar.passage) and is_named(part, bar, name)
+}
+
+pub fn Part.bar_called(self, name: BarName) -> Bar? {
+  at = try @passages.find_where(passage => {
+    passage.first.letter == name.letter
+      and passage.first.number <= name.number <= passage.last.number
+  })
+
+  Bar { passage: at, offset: name.number - @passages[at].first.number }
 }
 
 pub fn range_text(first: BarName, last: BarName) -> Text {

@@ -1,17 +1,17 @@
 // Applies the cuts to every part. It takes an Ensemble, so lengths and letters have been checked.
 
-import ./cuts { Cut, Reference, Span, Timeline }
+import ./cuts { Cut, Extent, Reference, Timeline }
 import ./ensemble { Ensemble, Unfolded }
 import ./markings { Markings }
 import ./page { Page }
-import ./part { BarName, Part }
+import ./part { Bar, BarName, Part }
 import ./passes
 import ./route { Visit }
 import ./words { Mistake }
 
 pub data Plan {
   cuts: List<Cut>,           // by bar numbers
-  spans: List<Span>,         // one for each cut
+  extents: List<Extent>,     // one for each cut
   kept: List<Size>,          // the positions in playing order that everyone still plays
   markings: List<Markings>,  // one for each part
 }
@@ -21,10 +21,13 @@ spec fn are_by_numbers(wanted: [Cut<Reference>], score: Part, numbered: [Cut]) -
     and every index, cut in wanted { cuts.is_by_numbers(cut, score, numbered[index]) }
 }
 
-spec fn are_sensible(wanted: [Cut], bars: [BarName], spans: [Span]) -> Bool {
-  spans.size == wanted.size
-    and (every index, cut in wanted { cuts.is_sensible(cut, bars, spans[index]) })
-    and any at in 0..bars.size { not spans.any(span => span.first <= at <= span.last) }
+spec fn are_meant(wanted: [Cut], score: Part, bars: [BarName], extents: [Extent]) -> Bool {
+  extents.size == wanted.size
+    and every index, cut in wanted { cuts.means(cut, score, bars, extents[index]) }
+}
+
+spec fn leave_a_bar(extents: [Extent], bars: [Bar]) -> Bool {
+  any at in 0..bars.size { not cuts.is_cut(extents, at, bars[at]) }
 }
 
 pub fn make(orchestra: Ensemble, wanted: [Cut<Reference>]) -> Plan {
@@ -32,20 +35,14 @@ pub fn make(orchestra: Ensemble, wanted: [Cut<Reference>]) -> Plan {
   claim if succeeds { are_by_numbers(wanted, orchestra.parts[0].part, result.cuts) }
 
   claim if succeeds {
-    result.spans.size == wanted.size and every index in 0..wanted.size {
-      cuts.is_found_at(result.cuts[index], orchestra.parts[0].bar_names(), result.spans[index])
-        and cuts.spares_earlier_passes(
-          result.cuts[index],
-          orchestra.parts[0].bar_names(),
-          result.spans[index],
-        )
-    }
+    are_meant(result.cuts, orchestra.parts[0].part, orchestra.parts[0].bar_names(), result.extents)
   }
 
   claim if succeeds {
-    every each in orchestra.parts {
-      cuts.is_what_remains(result.kept, ensemble.bars_played(each), result.spans)
-    }
+    cuts.is_what_remains(result.kept, orchestra.parts[0].bars(), result.extents)
+      and every each in orchestra.parts {
+        ensemble.bars_played(each) == orchestra.parts[0].bars().size
+      }
   }
 
   // Every part is marked for the same positions.
@@ -64,9 +61,10 @@ pub fn make(orchestra: Ensemble, wanted: [Cut<Reference>]) -> Plan {
   }
 
   // Cuts that make sense are accepted, so long as they leave a bar to play.
-  claim every by_numbers: List<Cut>, meant: List<Span> {
+  claim every by_numbers: List<Cut>, meant: List<Extent> {
     if are_by_numbers(wanted, orchestra.parts[0].part, by_numbers)
-        and are_sensible(by_numbers, orchestra.parts[0].bar_names(), meant) {
+        and are_meant(by_numbers, orchestra.parts[0].part, orchestra.parts[0].bar_names(), meant)
+        and leave_a_bar(meant, orchestra.parts[0].bars()) {
       succeeds
     }
   }
@@ -78,34 +76,34 @@ pub fn make(orchestra: Ensemble, wanted: [Cut<Reference>]) -> Plan {
 
   timeline = Timeline(orchestra.parts[0].bar_names())
   score = Page(orchestra.parts[0].part)
-  var numbered = List<Cut>(), spans = List<Span>()
+  var numbered = List<Cut>(), extents = List<Extent>()
   for at, written in wanted {
-    invariant numbered.size == at and spans.size == at
+    invariant numbered.size == at and extents.size == at
     invariant every done in 0..at {
       cuts.is_by_numbers(wanted[done], score.part, numbered[done])
-        and cuts.is_sensible(numbered[done], timeline.bars, spans[done])
+        and cuts.means(numbered[done], score.part, timeline.bars, extents[done])
     }
 
     // There's only one way to read each cut, so these are the ones that were meant.
-    invariant every by_numbers: List<Cut>, meant: List<Span> {
+    invariant every by_numbers: List<Cut>, meant: List<Extent> {
       if are_by_numbers(wanted, score.part, by_numbers)
-          and are_sensible(by_numbers, timeline.bars, meant) {
-        every done in 0..at { spans[done] == meant[done] }
+          and are_meant(by_numbers, score.part, timeline.bars, meant) {
+        every done in 0..at { extents[done] == meant[done] }
       }
     }
 
     cut = cuts.by_numbers(written, score)
-    spans.push(timeline.locate(cut))
+    extents.push(cuts.extent_of(cut, score.part, timeline))
     numbered.push(cut)
   }
 
-  kept = cuts.kept_positions(timeline.bars.size, spans)
+  kept = cuts.kept_positions(orchestra.parts[0].bars(), extents)
   if kept.is_empty() {
     last = wanted.last() else panic("a part has at least one bar")
     fail Mistake { line: last.line, message: "the cuts leave nothing to play" }
   }
 
-  Plan { cuts: numbered, spans, kept, markings: orchestra.parts.map(each => mark(each, kept)) }
+  Plan { cuts: numbered, extents, kept, markings: orchestra.parts.map(each => mark(each, kept)) }
 }
 
 spec fn is_uncut(unfolded: Unfolded, kept: [Size]) -> Bool {

@@ -12,8 +12,9 @@ const legend = "\"2nd time\" means the second time that a player gets there, wit
 
 pub fn write(orchestra: Ensemble, made: Plan) -> Text {
   var text = ""
-  for index, span in made.spans {
-    text.add("{made.cuts[index]} ({bars_text(span.last - span.first + 1)})\n")
+  score = orchestra.parts[0].bars()
+  for index, extent in made.extents {
+    text.add("{made.cuts[index]} ({bars_text(extent.size_in(score))})\n")
   }
 
   text.add("Every part plays {made.kept.size} of its {bars_text(orchestra.parts[0].length())}.\n")
