@@ -126,9 +126,9 @@ fn orchestra_of(edit rng: Rng) -> List<Music> {
   parts
 }
 
-// A made-up cut: its first and last positions in playing order, the line that asks for it, and the
-// line that the sheet has to give for it.
-type Request { first: Int, last: Int, is_refused: Bool, line: Text, heading: Text }
+// A made-up cut: the positions in playing order that it leaves out, the line that asks for it, and
+// the line that the sheet has to give for it.
+type Request { positions: List<Int>, is_refused: Bool, line: Text, heading: Text }
 
 fn counted(bars: Int) -> Text { bars.with_noun("bar", "bars") }
 
@@ -165,11 +165,40 @@ fn request_of(edit rng: Rng, music: Music) -> Request {
   as_range = "cut {score[first]}-{ends[1]}"
   is_one_pass = pass[first] == pass[end]
   Request {
-    first,
-    last,
+    positions: List.filled_by(last - first + 1, offset => first + offset),
     is_refused: is_one_pass and pass[first..last + 1].any(each => each < pass[first]),
     line: if is_one_pass and not is_to and rng.chance(0.5) { as_range } else { by_letters },
     heading: "{if first == end { "cut {ends[0]}" } else { in_full }} ({counted(last - first + 1)})",
+  }
+}
+
+// The composer's bars go by their place on the page, so any two of them will do, whatever signs
+// stand between.
+fn every_pass_request_of(edit rng: Rng, music: Music) -> Request {
+  first = rng.between(1, music.names.size)
+  reach = if rng.chance(0.6) { 2 } else { 12 }
+  last = rng.between(first, min(first + reach, music.names.size))
+  var positions = List<Int>()
+  for at, bar in music.played() {
+    if first <= bar <= last { positions.push(at) }
+  }
+
+  is_to = last < music.names.size and rng.chance(0.4)
+  end = if is_to { last + 1 } else { last }
+  word = if is_to { "to" } else { "through" }
+  bars = [first, end].map(bar => reference_to(edit rng, music, bar))
+  written = if not is_to and rng.chance(0.5) {
+    music.range(composer.Bars { first, last })
+  } else {
+    "{bars[0]} {word} {bars[1]}"
+  }
+
+  tail = if first == end { "" } else { " {word} {music.name(end)}" }
+  Request {
+    positions,
+    is_refused: false,
+    line: "cut {written} every pass",
+    heading: "cut {music.name(first)}{tail} every pass ({counted(positions.size)})",
   }
 }
 
@@ -178,11 +207,19 @@ fn refused_line(orchestra: Ensemble, wanted: [Cut<Reference>]) -> Int? {
   none
 }
 
-fn rehearse(edit rng: Rng) {
+fn rehearse(edit rng: Rng, every_pass_chance: F64) {
   parts = orchestra_of(edit rng)
   score = parts[0].played().map(bar => parts[0].name(bar))
   var requests = List<Request>()
-  for _ in 0..rng.between(0, 4) { requests.push(request_of(edit rng, parts[0])) }
+  for _ in 0..rng.between(0, 4) {
+    requests.push(
+      if rng.chance(every_pass_chance) {
+        every_pass_request_of(edit rng, parts[0])
+      } else {
+        request_of(edit rng, parts[0])
+      }
+    )
+  }
 
   // The cuts come first, so that the first of them is on line 1.
   var text = requests.map(request => "{request.line}\n").join("")
@@ -190,7 +227,7 @@ fn rehearse(edit rng: Rng) {
 
   piece = notation.parse(text)
   orchestra = Ensemble(piece.parts.map(each => Unfolded(each)))
-  is_cut = List.filled_by(score.size, at => requests.any(cut => cut.first <= at <= cut.last))
+  is_cut = List.filled_by(score.size, at => requests.any(cut => cut.positions.has(at)))
   left = is_cut.count(is_gone => not is_gone)
   refused = requests.find_where(request => request.is_refused)
   if refused is not none or left == 0 {
@@ -222,5 +259,10 @@ fn rehearse(edit rng: Rng) {
 
 test "following the printed words, every part plays just the bars that weren't cut" (seed: u64) {
   var rng = random.new(seed)
-  for _ in 0..20 { rehearse(edit rng) }
+  for _ in 0..20 { rehearse(edit rng, every_pass_chance: 0.0) }
+}
+
+test "they do so too with cuts on every pass, alone or among others" (seed: u64) {
+  var rng = random.new(seed)
+  for _ in 0..20 { rehearse(edit rng, every_pass_chance: 0.7) }
 }
