@@ -188,6 +188,11 @@ pub spec fn is_bar_called(part: Part, bar: Bar, name: BarName) -> Bool {
 }
 
 pub fn Part.bar_called(self, name: BarName) -> Bar? {
+  claim if result is some(bar) { is_bar_called(self, bar, name) }
+  claim every bar: Bar {
+    if is_bar_called(self, bar, name) { result == bar }
+  }
+
   at = try @passages.find_where(passage => {
     passage.first.letter == name.letter
       and passage.first.number <= name.number <= passage.last.number

@@ -30,6 +30,24 @@ spec fn leave_a_bar(extents: [Extent], bars: [Bar]) -> Bool {
   any at in 0..bars.size { not cuts.is_cut(extents, at, bars[at]) }
 }
 
+// Whether a conductor who goes by the numbers alone would expect a cut to take out this bar.
+spec fn is_asked_for(cut: Cut, bar: BarName) -> Bool {
+  (from, end) = (cut.from.bar, cut.end.bar)
+  bar == from
+    or (bar == end and cut.reach is :through)
+    or (from.letter == bar.letter
+      and bar.letter == end.letter
+      and from.number < bar.number < end.number)
+}
+
+// Bars that are numbered between a cut's ends are printed between them.
+proof fn asked_for_is_cut(cut: Cut, score: Unfolded, extents: [Extent], index: Int, at: Int) {
+  require 0 <= index < extents.size and 0 <= at < score.bar_names().size
+  require cut.is_every_pass and cuts.means(cut, score.part, score.bar_names(), extents[index])
+  require is_asked_for(cut, score.bar_names()[at])
+  claim cuts.is_cut(extents, at, score.bars()[at])
+}
+
 pub fn make(orchestra: Ensemble, wanted: [Cut<Reference>]) -> Plan {
   // A cut by letters is made as that cut by numbers.
   claim if succeeds { are_by_numbers(wanted, orchestra.parts[0].part, result.cuts) }
@@ -57,6 +75,13 @@ pub fn make(orchestra: Ensemble, wanted: [Cut<Reference>]) -> Plan {
       and wanted.all(cut => (cut.from.pass else 1) > 1 and cut.end.pass == cut.from.pass) {
     every at in 0..orchestra.parts[0].bar_names().size {
       if passes.pass_at(orchestra.parts[0].bar_names(), at) == 1 { result.kept.has(at) }
+    }
+  }
+
+  // A bar that's cut on every pass is never played.
+  claim if succeeds {
+    every cut in result.cuts, at in result.kept {
+      not (cut.is_every_pass and is_asked_for(cut, orchestra.parts[0].bar_names()[at]))
     }
   }
 
@@ -101,6 +126,14 @@ pub fn make(orchestra: Ensemble, wanted: [Cut<Reference>]) -> Plan {
   if kept.is_empty() {
     last = wanted.last() else panic("a part has at least one bar")
     fail Mistake { line: last.line, message: "the cuts leave nothing to play" }
+  }
+
+  prove every index, cut in numbered, at in kept {
+    not (cut.is_every_pass and is_asked_for(cut, timeline.bars[at]))
+  } by {
+    if cut.is_every_pass and is_asked_for(cut, timeline.bars[at]) {
+      asked_for_is_cut(cut, orchestra.parts[0], extents, index, at)
+    }
   }
 
   Plan { cuts: numbered, extents, kept, markings: orchestra.parts.map(each => mark(each, kept)) }
