@@ -19,7 +19,21 @@ grep -qF 'Every part plays 96000 of its 100000 bars.' out
 "$PROGRAM" order in > out
 [ "$(grep -c ': 100000 bars$' out)" = 100 ]
 
-# The same music and cuts, with 5,000 rehearsal letters in each part.
+# The same music, with each cut on every pass.
+sed 's/pass 2$/every pass/' in > every
+"$PROGRAM" marks every > out
+grep -qF 'cut 49953 through 49956 every pass (8 bars)' out
+grep -qF 'Every part plays 92000 of its 100000 bars.' out
+[ "$(grep -c ': jump to' out)" = 150000 ]
+[ "$(grep -c 'every time: count 4 bars instead of 6' out)" = 50000 ]
+
+# The most passes that a repeat can have, twice over.
+printf 'part Score\n|: 1-8 :|x65535 9 D.C. with repeats\ncut 3-4 every pass\n' > every
+"$PROGRAM" marks every > out
+grep -qF 'cut 3 through 4 every pass (262140 bars)' out
+grep -qF 'After bar 2, every time: jump to bar 5.' out
+
+# The first music and cuts, with 5,000 rehearsal letters in each part.
 awk 'BEGIN {
   for (part = 0; part < 100; part++) {
     print "part P" part
