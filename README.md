@@ -90,6 +90,14 @@ size that the sheet gives for it.
 | `cut 14 pass 1 through 10 pass 2` | all that's played from the one to the other |
 | `cut 21 to 33` | bar 21 and all that's played after it, picking up again at bar 33 |
 | `cut 4 before @C to @D`, `cut 2 after @C pass 2` | the same as with those bars' numbers |
+| `cut 11 every pass`, `cut 11-12 every pass` | those bars, each time that they're played |
+| `cut 11 through 12 every pass`, `cut 4 before @B to @B every pass` | likewise, but not the bar after `to` |
+
+`every pass` comes once, at the end of the line, in place of any pass numbers. It's fine for bars that
+are only played once. Unlike other cuts, its range goes along the page: it has the bars that are printed
+from the one end to the other, in every ending, and follows no repeat or return. So in `|: 1-8 :| 9-12`,
+`cut 7-10 every pass` leaves out 7-8 twice and 9-10 once. The sheet gives it one line, with the bars of
+all passes together: `cut 7 through 10 every pass (6 bars)`.
 
 Except in a range with a dash, a cut may name a bar by one of the score's letters. `1 after @C` is the
 bar next to C's own. Count along the page, through every ending and each bar of a rest, and follow no
@@ -122,10 +130,13 @@ Proved, for every run that doesn't crash:
   first reach the same letter after different numbers of bars.
 - A cut by letters is made as the cut by the numbers of the bars that it counts to in the score, with
   the same passes.
-- Cuts are accepted if each names a stretch of the score and spares earlier passes, and a bar is left.
-- A cut that's accepted begins and ends at the bars and passes that it names, or with `to`, ends just
-  before the second. If both name the same pass, it takes out no bar on an earlier pass. So cuts that
-  each name one later pass at both ends leave the score's whole first pass intact.
+- Cuts are accepted if a bar is left, and each names a stretch of the playing order and spares earlier
+  passes, or with `every pass`, names a stretch of the score's page.
+- A cut with `every pass` takes out the bars that are printed from its first through its last, or up to
+  the one after `to`, each time that they're played, and no others. So none of them is ever played.
+- Any other cut that's accepted begins and ends at the bars and passes that it names, or with `to`, ends
+  just before the second. If both name the same pass, it takes out no bar on an earlier pass. So cuts
+  that each name one later pass at both ends leave the score's whole first pass intact.
 - Every part keeps the same positions in its playing order: all those that are in no cut, in order.
 - A player who obeys the marks, and the printed signs where there's no mark, plays just those bars and
   then stops. They enter a long rest only as a whole, and count just the bars that are left of it,
@@ -147,6 +158,7 @@ Only tested:
   cuts, and has to play the right bars, need every instruction, find each sign that one names, and
   count out each place in square brackets. The size of each cut and the number of bars that are left
   are checked too.
+- Reading a cut's line, including where `every pass` may stand in it.
 - That the cuts which a refusal suggests leave out the bars that were asked for.
 - What `pencil order` prints, and that the reports of lengths and letters name just the parts that
   differ, each with the first wrong letter that it plays.
