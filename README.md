@@ -113,39 +113,38 @@ the first bar of a rest.
 
 ## What's proved and what's tested
 
-The proofs begin with a part as the program has understood it, and end with the marks before they're
-put into words. They take the meaning of each printed sign from src/signs.stet, which states the rules
-of NOTES.md apart from the code that follows them.
+The proofs begin once the file has been read, and end before the marks are put into words. They assume
+that a player reads the printed signs as NOTES.md says, even after a pencilled jump back: for example,
+that a finished repeat isn't taken again. src/signs.stet states those rules for the proofs.
 
 Proved, for every part that's accepted:
 - Its repeats don't overlap, each sign leads to a bar of the part, and no two bars have the same name.
 - No rehearsal letter is on two bars, and a place such as `4 before @C` can only mean one bar.
 - No return uses a Segno, a Fine or a To Coda in an ending that has a `:|`.
 - Unfolding it ends, and can only crash by running out of memory.
-- Its playing order is the one that its signs give. That has every bar of each stretch that's played,
-  under its printed number.
+- Its playing order is the one that its signs give, with no bar missed or misnumbered.
 
 Proved, for every run that doesn't crash:
 - Parts are accepted for cutting exactly when their unfolded lengths all agree, and no two of them
   first reach the same letter after different numbers of bars.
-- A cut by letters is made as the cut by the numbers of the bars that it counts to in the score, with
-  the same passes.
-- Cuts are accepted if a bar is left, and each names a stretch of the playing order and spares earlier
-  passes, or with `every pass`, names a stretch of the score's page.
-- A cut with `every pass` takes out the bars that are printed from its first through its last, or up to
-  the one after `to`, each time that they're played, and no others. So none of them is ever played.
-- Any other cut that's accepted begins and ends at the bars and passes that it names, or with `to`, ends
-  just before the second. If both name the same pass, it takes out no bar on an earlier pass. So cuts
-  that each name one later pass at both ends leave the score's whole first pass intact.
-- Every part keeps the same positions in its playing order: all those that are in no cut, in order.
-- A player who obeys the marks, and the printed signs where there's no mark, plays just those bars and
-  then stops. They enter a long rest only as a whole, and count just the bars that are left of it,
-  which are never more than are printed.
-- Each jump that they meet is needed, and is right about the sign that it overrules.
+- A cut by letters is the same as that cut by the score's bar numbers.
+- Cuts that follow the rules here and in NOTES.md are accepted, so long as they leave a bar to play.
+- A cut with `every pass` takes out just the bars that the score prints in its range, each time that
+  they're played. So none of them is ever played.
+- Any other cut begins and ends at the bars and passes that it names. With `to`, either kind of cut
+  stops just before its second bar.
+- A cut that names the same pass at both ends, as `cut 9-12 pass 2` does, takes out no bar on an earlier
+  pass. So such cuts on pass 2 or later leave the score's whole first pass intact. Other cuts, such as
+  `cut 3 through 7 pass 2`, may take out bars of the first pass.
+- Every part loses the same bars as the score, counted along its own playing order, and no others.
+- A player who obeys the marks, and the printed signs where there's no mark, plays just the bars that
+  are left, in order, and then stops. They never jump into or out of the middle of a long rest. They
+  count just the bars that are left of it, and never more than are printed.
+- No jump that they meet goes where the print would lead them anyway, and each is right about the sign
+  that it overrules.
 - With no cuts, no part gets any marks.
-- The place that's worked out for a bar counts out to that very bar, from the part's nearest letter,
-  and is after it in a tie. Every bar has one if the part has a letter. Printing it beside the right
-  bar is only tested.
+- In a part that has letters, every bar gets a place such as `4 before @C` that counts out to that very
+  bar. It's from the nearest letter, and says "after" in a tie.
 
 Only tested:
 - Reading the notation: that each bar, sign and letter is put where it was written, and that mistakes
@@ -154,10 +153,12 @@ Only tested:
   last endings, and returns that share a sign. With a sign left out, moved or doubled, each has to be
   refused, or else play all of its bars and obey all of its signs. So does each run of three simple
   forms, with a Segno, a Fine or a To Coda at every place in it.
-- The wording of the marks. A separate test player reads the printed instructions for random parts and
+- The wording of the marks, including "2nd time only", "every time", "ignore the repeat" and which bar
+  a place is printed beside. A separate test player reads the printed instructions for random parts and
   cuts, and has to play the right bars, need every instruction, find each sign that one names, and
   count out each place in square brackets. The size of each cut and the number of bars that are left
   are checked too.
+- That a cut inside a long rest only changes its count, and adds no jump.
 - Reading a cut's line, including where `every pass` may stand in it.
 - That the cuts which a refusal suggests leave out the bars that were asked for.
 - What `pencil order` prints, and that the reports of lengths and letters name just the parts that
