@@ -1,11 +1,7 @@
 # Notes
 
 ## Open questions
-- **Which bars does a range with `every pass` mean, if a repeat sign, an ending or a return is inside
-  it?** It's taken to mean the bars that are printed from its first to its last, and no others. So in
-  `|: 1-8 :| 9-12`, `cut 7-10 every pass` leaves out 7-8 twice and 9-10 once, and 1-6 are still played
-  twice. It could follow the playing order instead, as other cuts do, but would then take out 1-6 on one
-  pass and not on the other. Or such a range could be refused.
+None.
 
 ## Rules that must always hold
 1. Following the new markings, every part plays the same sequence of bars.
@@ -18,7 +14,6 @@
 8. A place in square brackets, counted out in that part, is the very bar named beside it.
 9. A cut by letters leaves out the same bars as that cut by numbers.
 10. A bar that's cut on every pass is never played.
-11. A file that doesn't use `every pass` gets the answer that it got before those words were added.
 
 ## Other rules
 - Words of the notation, the letters of bars and rehearsal letters may be in upper or lower case, and a
