@@ -54,6 +54,11 @@ pub type Draft {
   claim is_well_placed(@segno, @stage, @passages, @repeats)
   claim is_well_placed(@fine, @stage, @passages, @repeats)
   claim is_well_placed(@to_coda, @stage, @passages, @repeats)
+  claim every at, passage in @passages {
+    if passage.ends_repeat {
+      passage.repeat is not none or is_in_closed_ending(at, @stage)
+    }
+  }
   claim @has_return or every passage in @passages { passage.return_sign is none }
   claim every passage in @passages {
     @highest.get(passage.first.letter) is some(number) and passage.last.number <= number
@@ -76,6 +81,16 @@ spec fn is_sound_stage(stage: Stage, passages: [Passage], repeats: [Repeat]) -> 
       and start < first.start
       and last.start <= passages.size
       and every ending in endings { first.start <= ending.start <= last.start }
+  }
+}
+
+// Whether a passage is in an ending of the open repeat whose :| has been read.
+spec fn is_in_closed_ending(at: Int, stage: Stage) -> Bool {
+  match stage {
+    :outside | :in_body(_, _) => false
+    :in_ending(_, endings) =>
+      endings.size > 0 and endings[0].start <= at < endings[endings.size - 1].start
+    :between_endings(_, endings) => endings.size > 0 and endings[0].start <= at
   }
 }
 
@@ -306,8 +321,16 @@ fn Draft.ending_of_each_pass(self, endings: [Ending]) -> List<Size> {
 fn Draft.add_repeat(edit self, take repeat: Repeat, end: Size) {
   proved require part.is_sound_repeat(repeat) and is_free_from(repeat.start, @passages, @repeats)
   proved require part.end_of(repeat) == end <= @passages.size
+  proved require every at, passage in @passages {
+    if passage.ends_repeat { passage.repeat is not none or repeat.body_end < at < end }
+  }
+
   proved require every landmark in [@segno, @fine, @to_coda] {
     if landmark is some(sign) { not (repeat.body_end < sign.passage < end) }
+  }
+
+  prove every at, passage in @passages {
+    if passage.repeat is some(index) { at < part.end_of(@repeats[index]) <= repeat.start }
   }
 
   for index in repeat.start..end {

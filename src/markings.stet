@@ -38,6 +38,7 @@ pub spec fn leads_along(marks: Markings, part: Part, visits: [Visit]) -> Bool {
         taken_by(part, spots[..at], spots[at]),
         spots[at],
         spots.get(at + 1),
+        is_in_doubt(part, spots, at),
       )
   }
 }
@@ -47,13 +48,66 @@ spec fn is_counted(recounts: Map<Occasion, Int>, part: Part, visit: Visit, time:
     == (recounts.get(Occasion { spot: visit.spot, time }) else as_printed(part, visit.spot))
 }
 
-// Either the print leads to `next` and there's no mark, or it doesn't and a mark does. A mark also
-// has to be right about the sign that it overrules, since the player is told whether to take that.
-spec fn is_led_on(mark: Jump?, part: Part, taken: [Sign], spot: Bar, next: Bar?) -> Bool {
-  jump = mark else return print_leads(part, taken, spot, next)
+// There's a mark just where the print wouldn't lead to `next`, or the player is in doubt. A mark
+// also has to be right about the sign that's due, since the player is told whether to take that.
+spec fn is_led_on(
+  mark: Jump?,
+  part: Part,
+  taken: [Sign],
+  spot: Bar,
+  next: Bar?,
+  in_doubt: Bool,
+) -> Bool {
+  jump = mark else return print_leads(part, taken, spot, next) and not in_doubt
   jump.to == next
-    and jump.instead_of.to != next
+    and (jump.instead_of.to != next or in_doubt)
     and is_direction(part, taken, spot, next, jump.instead_of)
+}
+
+// Whether the player goes back from the spot `at` without taking a sign.
+spec fn jumps_back(part: Part, spots: [Bar], at: Int) -> Bool {
+  spot = spots.get(at) else return false
+  next = spots.get(at + 1) else return false
+  next <= spot and not takes_sign(part, taken_by(part, spots[..at], spot), spot, next)
+}
+
+// Whether the player has jumped back, before the spot `at`, from this passage or a later one.
+spec fn has_jumped_back(part: Part, spots: [Bar], at: Int, passage: Int) -> Bool {
+  any earlier in 0..min(at, spots.size) {
+    passage <= spots[earlier].passage and jumps_back(part, spots, earlier)
+  }
+}
+
+// Nobody can know how a player counts their passes once they've jumped back. So they're in doubt at
+// the end of the body of each repeat that begins at or before the bar that they left.
+spec fn is_in_doubt(part: Part, spots: [Bar], at: Int) -> Bool {
+  spot = spots.get(at) else return false
+  is_before_sign(part, spot) and any repeat in part.repeats {
+    repeat.body_end == spot.passage and has_jumped_back(part, spots, at, repeat.start)
+  }
+}
+
+// After a jump back, a player never decides alone whether to take a repeat that they've gone back
+// to, or which of its endings: wherever they pass one of its bar lines without a mark, it makes no
+// difference which signs they believe that they've taken.
+pub spec fn leaves_no_choice(marks: Markings, part: Part, visits: [Visit]) -> Bool {
+  spots = visits.map(visit => visit.spot)
+  every at, spot in spots, index, repeat in part.repeats {
+    if part.passages.get(spot.passage)?.repeat == index
+        and is_before_sign(part, spot)
+        and has_jumped_back(part, spots, at, repeat.start) {
+      marks.jumps.has(Occasion { spot, time: passes.pass_at(spots, at) })
+        or is_same_on_every_pass(part, spot.passage)
+    }
+  }
+}
+
+spec fn is_same_on_every_pass(part: Part, at: Size) -> Bool {
+  every one: List<Sign>, other: List<Sign> {
+    signs.sign_due(part, one, at) is not :ending(_)
+      and (signs.sign_due(part, one, at) is :repeat(_))
+        == (signs.sign_due(part, other, at) is :repeat(_))
+  }
 }
 
 spec fn is_before_sign(part: Part, spot: Bar) -> Bool {
@@ -129,6 +183,7 @@ pub proof fn uncut_route_follows_print(part: Part, order: [Size], visits: [Visit
 pub fn translate(part: Part, visits: [Visit]) -> Markings {
   require visits.size > 0
   claim leads_along(result, part, visits)
+  claim leaves_no_choice(result, part, visits)
   claim if follows_print(part, visits) { is_blank(result) }
 
   // The sheet relies on this to say "every time", or to leave the time out.

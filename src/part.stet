@@ -116,12 +116,13 @@ pub spec fn is_sound_repeat(repeat: Repeat) -> Bool {
 }
 
 // A passage names the repeat that it lies in, and so repeats don't overlap. A return can follow a
-// repeat's last passage, but no other.
+// repeat's last passage, but no other, and there's no :| partway through a body.
 spec fn is_in_its_repeat(passage: Passage, at: Int, repeats: [Repeat]) -> Bool {
   (if passage.repeat is some(index) { index < repeats.size } else { true })
     and every index, repeat in repeats {
       (passage.repeat == index) == (repeat.start <= at < end_of(repeat))
         and (passage.return_sign is none or not (repeat.start <= at < end_of(repeat) - 1))
+        and not (passage.ends_repeat and repeat.start <= at < repeat.body_end)
     }
 }
 

@@ -103,6 +103,17 @@ fn opening(section: Section, last: Int, to: Int, sign: Str) -> Text {
   if sign.is_empty() or (sign == "repeat" and stays) { way } else { "ignore the {sign} and {way}" }
 }
 
+// Returns the words that an instruction has to begin with, to confirm that the print leads to `to`.
+fn confirmation(section: Section, to: Int, sign: Str) -> Text {
+  last = section.body.last
+  if not section.endings.is_empty() { return opening(section, last, to, "") }
+  match sign {
+    "repeat" => "take the repeat."
+    "D.C." | "D.S." => "ignore the repeat and take the {sign}"
+    else => opening(section, last, to, "repeat")
+  }
+}
+
 fn read_note(music: Music, line: Str) -> Note {
   (head, some(action)) = line.cut_text(": ") else panic("no action in {line}")
   (place, when) = head.cut_text(", ")
@@ -128,6 +139,14 @@ fn use_note(edit notes: List<Note>, is_after: Bool, bar: Int, time: Int) -> Text
 type Player {
   passes_done: Map<Int, Int> = Map(),  // by section
   returns_taken: List<Int> = [],       // by section
+  jumped_back_from: List<Int> = [],
+}
+
+// A player who's told to jump back loses count of the repeats that had begun by then.
+fn Player.has_to_ask(self, section: Section, bar: Int) -> Bool {
+  section.times > 1
+    and bar == section.body.last
+    and @jumped_back_from.any(left => section.body.first <= left)
 }
 
 // Returns the name of the sign to obey after a bar, and the bar that it leads to. 0 means to stop.
@@ -178,8 +197,8 @@ pub fn sound(music: Music, bar: Int) -> Int {
   if music.rests.first_where(rest => rest.has(bar)) is some(rest) { -rest.first } else { bar }
 }
 
-// Returns what's heard. It also expects that the instructions come in page order, and that each is
-// needed and names the right signs.
+// Returns what's heard. It also expects that the instructions come in page order, that each is
+// needed and names the right signs, and that there's one wherever the player has lost count.
 pub fn perform(music: Music, lines: [Text]) -> List<Int> {
   var notes = List<Note>(), bar = 1
   for line in lines {
@@ -208,21 +227,33 @@ pub fn perform(music: Music, lines: [Text]) -> List<Int> {
     heard.grow_by(count, sound(music, bar))
 
     at = music.sections.find_where(section => last <= section.last_bar) else panic("off the page")
+    section = music.sections[at]
     (sign, printed) = player.read_print(music, at, last)
     if use_note(edit notes, true, bar, time) is some(action) {
-      bar = if action.ends_with("stop.") { 0 } else { destination(music, action) }
-      if 0 < printed <= bar <= last {
-        expect action.starts_with("take the {sign}, but from ")
-        player.go_back(music, at, sign)
+      bar = if action.ends_with("take the {sign.trim_suffix(".")}.") {
+        printed
+      } else if action.ends_with("stop.") {
+        0
       } else {
-        expect action.starts_with(opening(music.sections[at], last, bar, sign))
+        destination(music, action)
       }
 
-      expect bar != printed
+      if bar == printed {
+        expect player.has_to_ask(section, last)
+        expect action.starts_with(confirmation(section, bar, sign))
+      } else if 0 < printed <= bar <= last {
+        expect action.starts_with("take the {sign}, but from ")
+      } else {
+        expect action.starts_with(opening(section, last, bar, sign))
+      }
+
+      if action.contains("jump back") { player.jumped_back_from.push(last) }
     } else {
-      if 0 < printed <= last { player.go_back(music, at, sign) }
+      expect not player.has_to_ask(section, last)
       bar = printed
     }
+
+    if 0 < printed <= bar <= last { player.go_back(music, at, sign) }
   }
 
   expect notes.all(note => note.times_used >= max(note.times.size, 1))
