@@ -14,6 +14,8 @@ None.
 8. A place in square brackets, counted out in that part, is the very bar named beside it.
 9. A cut by letters leaves out the same bars as that cut by numbers.
 10. A bar that's cut on every pass is never played.
+11. After a jump back, a player never has to decide alone whether to take a repeat that they've gone
+    back to, or which of its endings.
 
 ## Other rules
 - Words of the notation, the letters of bars and rehearsal letters may be in upper or lower case, and a
@@ -61,7 +63,6 @@ None.
 - The markings assume that a player remembers only the signs that they took. So a repeat, a Fine or
   a To Coda that a jump has put out of step gets a mark of its own, and a sign that's never reached
   gets none.
-- After a pencilled jump back, they assume that a finished repeat stays finished, that the latest
-  return that the player took still holds for its To Coda and its repeats, and that the player takes a
-  return that they've never taken, even while playing a later one. Where that leads the right way
-  there's no mark.
+- "Take the repeat, but from bar 5" isn't a jump back, so no reminders follow from it. A reminder shares
+  its line with any jump that has the same words there, and a recount doesn't stand in for one.
+- An instruction that ends with "D.C." or "D.S." has no second period.

@@ -105,17 +105,37 @@ repeat or return. A pass is that of the bar that you count to. The sheet gives e
 
 In the output, "take the repeat, but from bar 5" counts as having taken that sign. A plain jump
 doesn't count as taking any sign, and a later sign gets its own instruction if it would lead the player
-astray. NOTES.md says what they're assumed to do at a sign that has none.
+astray.
 
 In a part that has letters, each bar or rest is followed by its place from that part's nearest letter,
 as in `jump to bar 29 [4 before @C]`. It's counted as in a cut, but along that part's own page, and to
 the first bar of a rest.
 
+## After a jump back
+
+Nobody can know how a player counts their passes once they've obeyed an instruction with the words
+"jump back". So every later choice gets an instruction, in each repeat that begins at or before the bar
+that they left. A choice is each arrival at the `:|` of a repeat without endings, or at the bar line
+before a repeat's first ending. If the print would lead the right way there, the instruction is a
+reminder:
+- At a `:|` it's `take the repeat`, or else `ignore the repeat and` with the way on: `play on to bar 9`,
+  `jump to bar 29 (Coda)`, `stop` or `take the D.C.`
+- Before endings it's just the way on, as in `play on to bar 5 (ending 1,3)`.
+
+No other instruction agrees with the print. A player is still assumed to count the times that they get
+to each marked bar, and where there's no instruction, to go by the signs that they've really taken:
+- They always take the `:|` of an ending.
+- They take a D.C. or a D.S. if they've never taken it, even while playing a later one.
+- The latest return that they took still holds for its Fine, its To Coda and its repeats.
+- They count a repeat's passes by the times that they've taken its `:|`, and a finished repeat stays
+  finished until they take a return `with repeats`. After a jump back, that still decides a repeat that
+  begins after the bar that they left, and whether a Fine or a To Coda partway through a repeat is due.
+
 ## What's proved and what's tested
 
 The proofs begin once the file has been read, and end before the marks are put into words. They assume
-that a player reads the printed signs as NOTES.md says, even after a pencilled jump back: for example,
-that a finished repeat isn't taken again. src/signs.stet states those rules for the proofs.
+that where there's no mark, a player reads the printed signs as the section above and NOTES.md say.
+src/signs.stet states those rules for the proofs.
 
 Proved, for every part that's accepted:
 - Its repeats don't overlap, each sign leads to a bar of the part, and no two bars have the same name.
@@ -140,8 +160,11 @@ Proved, for every run that doesn't crash:
 - A player who obeys the marks, and the printed signs where there's no mark, plays just the bars that
   are left, in order, and then stops. They never jump into or out of the middle of a long rest. They
   count just the bars that are left of it, and never more than are printed.
-- No jump that they meet goes where the print would lead them anyway, and each is right about the sign
-  that it overrules.
+- Once they've jumped back, they meet a mark at every choice in each repeat that begins at or before
+  the bar that they left. So however they count their passes, they never decide alone whether to take
+  that repeat, or which of its endings.
+- No other jump that they meet goes where the print would lead them anyway, and each is right about the
+  sign that's due there.
 - With no cuts, no part gets any marks.
 - In a part that has letters, every bar gets a place such as `4 before @C` that counts out to that very
   bar. It's from the nearest letter, and says "after" in a tie.
@@ -153,11 +176,11 @@ Only tested:
   last endings, and returns that share a sign. With a sign left out, moved or doubled, each has to be
   refused, or else play all of its bars and obey all of its signs. So does each run of three simple
   forms, with a Segno, a Fine or a To Coda at every place in it.
-- The wording of the marks, including "2nd time only", "every time", "ignore the repeat" and which bar
-  a place is printed beside. A separate test player reads the printed instructions for random parts and
-  cuts, and has to play the right bars, need every instruction, find each sign that one names, and
-  count out each place in square brackets. The size of each cut and the number of bars that are left
-  are checked too.
+- The wording of the marks, including "2nd time only", "every time", "ignore the repeat", "jump back",
+  the reminders and which bar a place is printed beside. A separate test player reads the printed
+  instructions for random parts and cuts, and has to play the right bars, need every instruction, be
+  told at each choice after reading "jump back", find each sign that one names, and count out each place
+  in square brackets. The size of each cut and the number of bars that are left are checked too.
 - That a cut inside a long rest only changes its count, and adds no jump.
 - Reading a cut's line, including where `every pass` may stand in it.
 - That the cuts which a refusal suggests leave out the bars that were asked for.

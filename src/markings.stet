@@ -1,5 +1,5 @@
 // Translates the bars that a part has to play into pencil marks. We follow a player along the
-// route, and make a mark wherever the print alone would lead them off it.
+// route, and make a mark wherever the print alone would lead them off it, or leave them in doubt.
 
 part proofs/markings
 
@@ -17,7 +17,8 @@ pub data Occasion { spot: Bar, time: Int }
 // `is_taken` whenever the player goes back into the bars that it replays, even partway.
 pub data Direction { sign: Sign, to: Bar?, is_taken: Bool }
 
-pub data Jump { to: Bar?, instead_of: Direction }
+// A jump that goes where the print does is a reminder, for a player who's in doubt.
+pub data Jump { to: Bar?, printed: Direction }
 
 pub data Markings {
   start: Bar,
@@ -60,8 +61,8 @@ spec fn is_led_on(
 ) -> Bool {
   jump = mark else return print_leads(part, taken, spot, next) and not in_doubt
   jump.to == next
-    and (jump.instead_of.to != next or in_doubt)
-    and is_direction(part, taken, spot, next, jump.instead_of)
+    and (jump.printed.to != next or in_doubt)
+    and is_direction(part, taken, spot, next, jump.printed)
 }
 
 // Whether the player goes back from the spot `at` without taking a sign.
@@ -194,6 +195,7 @@ pub fn translate(part: Part, visits: [Visit]) -> Markings {
   spots = visits.map(visit => visit.spot)
   times = passes.number(spots)
   printed = directions(part, spots)
+  in_doubt = doubts(part, spots, printed)
   proof each_step_is_walked(part, spots, none)
   var jumps = Map<Occasion, Jump>(), recounts = Map<Occasion, Int>()
   var times_visited = Map<Bar, Int>()
@@ -206,10 +208,10 @@ pub fn translate(part: Part, visits: [Visit]) -> Markings {
     invariant every done in 0..at { is_counted(recounts, part, visits[done], times[done]) }
     invariant every done in 0..at {
       jumps.get(Occasion { spot: spots[done], time: times[done] })
-        == if printed[done].to == spots.get(done + 1) {
+        == if printed[done].to == spots.get(done + 1) and not in_doubt[done] {
           none
         } else {
-          Jump { to: spots.get(done + 1), instead_of: printed[done] }
+          Jump { to: spots.get(done + 1), printed: printed[done] }
         }
     }
 
@@ -221,7 +223,10 @@ pub fn translate(part: Part, visits: [Visit]) -> Markings {
 
     occasion = Occasion { spot: visit.spot, time: times[at] }
     next: Bar? = spots.get(at + 1)
-    if printed[at].to != next { jumps[occasion] = Jump { to: next, instead_of: printed[at] } }
+    if printed[at].to != next or in_doubt[at] {
+      jumps[occasion] = Jump { to: next, printed: printed[at] }
+    }
+
     if visit.bars != route.printed_count(part, visit.spot) { recounts[occasion] = visit.bars }
     times_visited[visit.spot] = times[at]
   }
@@ -272,4 +277,42 @@ pub fn directions(part: Part, spots: [Bar]) -> List<Direction> {
 
 fn goes_back_with(printed: Bar?, spot: Bar, next: Bar?) -> Bool {
   printed is some(start) and next is some(to) and start.passage <= to.passage <= spot.passage
+}
+
+// Returns whether the player is in doubt after each spot, given what the print says there.
+fn doubts(part: Part, spots: [Bar], printed: [Direction]) -> List<Bool> {
+  proved require printed.size == spots.size and every at in 0..spots.size {
+    printed[at].is_taken
+      == takes_sign(part, taken_by(part, spots[..at], spots[at]), spots[at], spots.get(at + 1))
+  }
+
+  claim result.size == spots.size
+  claim every at in 0..spots.size { result[at] == is_in_doubt(part, spots, at) }
+
+  // A repeat is in doubt if it begins at one of this many passages, from the top of the page.
+  var found = List<Bool>(), unsettled = 0
+  for at, spot in spots {
+    invariant found.size == at
+    invariant every done in 0..at { found[done] == is_in_doubt(part, spots, done) }
+    invariant every passage: Size {
+      has_jumped_back(part, spots, at, passage) == (passage < unsettled)
+    }
+
+    found.push(choice_after(part, spot) is some(start) and start < unsettled)
+    if spots.get(at + 1) is some(next) and next <= spot and not printed[at].is_taken {
+      unsettled = max(unsettled, spot.passage + 1)
+    }
+  }
+
+  found
+}
+
+// If a repeat's body ends after this spot, at its :| or its endings, returns where it begins.
+fn choice_after(part: Part, spot: Bar) -> Size? {
+  repeat = part.repeats[try part.passages[spot.passage].repeat]
+  if spot.passage == repeat.body_end and route.ends_passage(part, spot) {
+    repeat.start
+  } else {
+    none
+  }
 }

@@ -2,7 +2,7 @@
 
 import ./ensemble { Ensemble }
 import ./listing { bars_text }
-import ./markings { Jump, Markings, Occasion }
+import ./markings { Direction, Jump, Markings, Occasion }
 import ./page { Page }
 import ./part { Bar, Part, range_text }
 import ./plan { Plan }
@@ -56,7 +56,9 @@ fn instructions(part: Part, marks: Markings) -> List<Text> {
     when =
       times_text(entry.value, marks.times_visited.get(spot) else panic("a marked spot is visited"))
     lead = if entry.key.is_jump { "After" } else { "In" }
-    lines.push("{lead} {spot_text(page, spot)}{when}: {entry.key.action}.")
+
+    // The period of a final "D.C." also ends the sentence.
+    lines.push("{lead} {spot_text(page, spot)}{when}: {entry.key.action.trim_suffix(".")}.")
   }
 
   if lines.is_empty() { lines.push("Nothing to mark.") }
@@ -64,13 +66,26 @@ fn instructions(part: Part, marks: Markings) -> List<Text> {
 }
 
 fn jump_text(page: Page, labels: Map<Size, Text>, spot: Bar, jump: Jump) -> Text {
+  if jump.to == jump.printed.to { return reminder_text(page, labels, spot, jump.printed) }
+
   sign = overruled_sign(page.part, spot, jump)
-  if jump.instead_of.is_taken and sign is some(name) and jump.to is some(to) {
+  if jump.printed.is_taken and sign is some(name) and jump.to is some(to) {
     return "take the {name}, but from {target_text(page, labels, to)}"
   }
 
   way = way_text(page, labels, spot, jump.to)
   if sign is some(name) { "ignore the {name} and {way}" } else { way }
+}
+
+// Says what the print does at a repeat's :|, or at the bar line before its endings.
+fn reminder_text(page: Page, labels: Map<Size, Text>, spot: Bar, printed: Direction) -> Text {
+  way = match printed.sign {
+    :repeat(_) => return "take the repeat"
+    :return_sign(_, sign) => "take the {sign.kind.label}"
+    :no_sign | :ending(_) | :to_coda | :fine => way_text(page, labels, spot, printed.to)
+  }
+
+  if page.part.passages[spot.passage].ends_repeat { "ignore the repeat and {way}" } else { way }
 }
 
 fn way_text(page: Page, labels: Map<Size, Text>, spot: Bar, destination: Bar?) -> Text {
@@ -88,7 +103,7 @@ fn way_text(page: Page, labels: Map<Size, Text>, spot: Bar, destination: Bar?) -
 
 // Returns the name of the sign that the player would obey here, if it weren't for the mark.
 fn overruled_sign(part: Part, spot: Bar, jump: Jump) -> Text? {
-  match jump.instead_of.sign {
+  match jump.printed.sign {
     :no_sign => none
     :repeat(_) => "repeat"
     :ending(is_last) => if not is_last and leaves_repeat(part, spot, jump.to) {

@@ -65,6 +65,42 @@ test "return signs" {
   ]
 }
 
+test "after a jump back, a :| is marked even where the print leads the right way" {
+  expect marks("|: 1-4 :| To Coda 5-6 D.C. al Coda Coda 7", "cut 4 pass 1")[2..]
+    == ["After bar 4, 2nd time only: ignore the repeat and jump to bar 7 (Coda)."]
+  expect marks("|: 1-4 :| Fine 5-6 D.C. al Fine", "cut 4 pass 1")[2..]
+    == ["After bar 4, 2nd time only: ignore the repeat and stop."]
+  expect marks("|: 1-4 :| D.C. with repeats", "cut 4 pass 1") == [
+    "After bar 3, 1st time only: jump back to bar 1.",
+    "After bar 4, 1st time only: take the repeat.",
+    "After bar 4, 2nd time only: ignore the repeat and take the D.C.",
+    "After bar 4, 3rd time only: ignore the repeat and stop.",
+  ]
+}
+
+test "so is the bar line before the endings, even if a Fine or a To Coda is due there" {
+  expect marks("|: 1-4 Fine [1 5 :| [2 6 D.C. al Fine", "cut 5")[2..]
+    == ["After bar 4, 3rd time only: stop."]
+  expect marks("|: 1-4 To Coda [1 5 :| [2 6 D.C. al Coda Coda 7", "cut 5")[2..]
+    == ["After bar 4, 3rd time only: jump to bar 7 (Coda)."]
+}
+
+test "a reminder shares its line with a jump that has the same words" {
+  expect marks("|: 1-4 :| 5-6 D.C.", "cut 4 pass 1") == [
+    "After bar 3, 1st time only: jump back to bar 1.",
+    "After bar 4, every time: ignore the repeat and play on to bar 5.",
+  ]
+}
+
+test "a recount doesn't stand in for a reminder" {
+  expect marks("|: 1-2 rest 3-6 :|x3", "cut 3-6 pass 1\ncut 4 pass 2") == [
+    "After bar 2, 1st time only: jump back to bar 1.",
+    "In the rest at 3-6, 1st time only: count 3 bars instead of 4.",
+    "After the rest at 3-6, 1st time only: take the repeat.",
+    "After the rest at 3-6, 2nd time only: ignore the repeat and stop.",
+  ]
+}
+
 test "a signpost names only a sign that's printed at the bar" {
   expect marks("1-4 D.C.", "cut 4 pass 1")
     == ["After bar 3, 1st time only: jump back to bar 1.", "After bar 4: ignore the D.C. and stop."]
