@@ -553,3 +553,25 @@ test "a repeat that begins after the bar that a player left gets no mark" with s
     }
   })
 }
+
+test "a comment ends at a CR alone or a line separator, so the next cut is made" with scenarios {
+  with_tool(() => {
+    input = "part Score\r  1-8\r\n# note\rcut 3\n# another\u{2028}cut 6\n"
+    expect run_command("marks -", input: input) == CommandResult {
+      stdout: """
+        cut 3 (1 bar)
+        cut 6 (1 bar)
+        Every part plays 6 of its 8 bars.
+        "2nd time" means the second time that a player gets there, with the cuts made.
+
+        Score
+          After bar 2: jump to bar 4.
+          After bar 5: jump to bar 7.
+
+        """,
+    }
+
+    expect run_command("marks -", input: "part Score\n1-8\n# note\rcut 3\n").stdout
+      .starts_with("cut 3 (1 bar)\n")
+  })
+}
