@@ -1,4 +1,5 @@
 // These tests run the real main on a simulated machine.
+import random
 import server/scenarios { CommandResult, run_command, write_file }
 
 fn with_tool(scene: fn()) { scenarios.run(main, autostart: false, scene) }
@@ -573,5 +574,71 @@ test "a comment ends at a CR alone or a line separator, so the next cut is made"
 
     expect run_command("marks -", input: "part Score\n1-8\n# note\rcut 3\n").stdout
       .starts_with("cut 3 (1 bar)\n")
+  })
+}
+
+const line_ends: List<Text> = [
+  "\n",
+  "\r\n",
+  "\r",
+  "\u{b}",
+  "\u{c}",
+  "\u{85}",
+  "\u{2028}",
+  "\u{2029}",
+]
+
+// Types a file again, with any kind of line end in place of each LF.
+fn retyped(edit rng: random.Rng, plain: [u8]) -> List<u8> {
+  var typed = List<u8>()
+  for byte in plain {
+    if byte == '\n' {
+      // An LF straight after a CR would be part of the same line end.
+      kinds = line_ends.filter(end => end != "\n" or typed.last() != '\r')
+      typed.extend(kinds[rng.below(kinds.size)])
+    } else {
+      typed.push(byte)
+    }
+  }
+
+  typed
+}
+
+// In UTF-8, "Å" and "ą" end with the same byte as U+0085.
+const commented = """
+  # Polka, from Århus
+
+  part Trąbka in F# # the score
+    |: 1-4 :| # twice
+    @A 5-8 Fine rest 9-12 D.C. al Fine
+
+
+  part Oboe I
+    1-24
+  # The cuts:
+  cut 3 pass 2 # agreed
+  cut 1 after @A every pass
+
+  """
+
+test "the kinds of line end in a file never change its answer" (seed: u64) with scenarios {
+  with_tool(() => {
+    var rng = random.new(seed)
+    files = [
+      (concat([commented]), ""),
+      (concat([commented, "part Oboe I"]), "line 13: there is already a part called Oboe I"),
+      (concat([commented, "\npart Tuba\n1-8\n10\n"]), "line 16: Tuba: bar 9 is missing before 10"),
+      (concat([commented, "\n\n# ", [0x85], "\n"]), "line 15: this line isn't UTF-8"),
+    ]
+
+    for (plain, message) in files {
+      write_file("plain", plain)
+      write_file("retyped", retyped(edit rng, plain))
+      for command in ["marks", "order"] {
+        wanted = run_command("{command} plain")
+        expect wanted.stderr == if message.is_empty() { "" } else { "pencil: {message}\n" }
+        expect run_command("{command} retyped") == wanted
+      }
+    }
   })
 }
