@@ -16,11 +16,11 @@ None.
 10. A bar that's cut on every pass is never played.
 11. After a jump back, a player never has to decide alone whether to take a repeat that they've gone
     back to, or which of its endings.
+12. The kinds of line end in a file never change its answer.
 
 ## Other rules
 - Words of the notation, the letters of bars and rehearsal letters may be in upper or lower case, and a
-  range may use an en dash. Rehearsal letters are printed in capitals. A line ends with LF or CR LF,
-  and a CR alone counts as a space.
+  range may use an en dash. Rehearsal letters are printed in capitals.
 - A part may begin at any bar number, such as 0 for an upbeat. After that, a number that's skipped
   or used twice is refused. Bars with different letters may share a number. After a shorter ending,
   the numbers may leap ahead to go on from the longest, as in `[1 2a-5a :| [2 2b 6`, but not within a

@@ -38,8 +38,23 @@ fn print_order(text: Str) {
   _ = Ensemble(parts)
 }
 
+// CR LF comes first, so that it counts as one.
+const other_line_ends: List<Text> = [
+  "\r\n",
+  "\r",
+  "\u{b}",
+  "\u{c}",
+  "\u{85}",
+  "\u{2028}",
+  "\u{2029}",
+]
+
+// Returns the file with an LF for each line end. That's done to its bytes, so that a line that
+// isn't UTF-8 is numbered like any other.
 fn read(file: cli.FileOrDash) -> Text {
-  contents = io.reader_or_stdin(file.path()).read_all()
+  var contents = io.reader_or_stdin(file.path()).read_all()
+  for line_end in other_line_ends { contents = contents.replace(line_end, "\n") }
+
   var text = ""
   for index, line in contents.split('\n').list() {
     text.add(line.utf8() else fail Mistake { line: index + 1, message: "this line isn't UTF-8" })

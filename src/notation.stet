@@ -9,6 +9,7 @@ import ./words { Mistake, Words }
 // The first part is the conductor's score.
 pub data Piece { parts: List<Part>, cuts: List<Cut<Reference>> } where parts.size > 0
 
+// Lines end with LF here, as main has replaced the other kinds.
 pub fn parse(text: Str) -> Piece {
   var parts = List<Part>(), names = Set<Text>(), open: Draft? = none
   var cuts = List<Cut<Reference>>()
