@@ -642,3 +642,31 @@ test "the kinds of line end in a file never change its answer" (seed: u64) with 
     }
   })
 }
+
+test "a bar that's missing in the repeat after a longer ending is refused" with scenarios {
+  with_tool(() => {
+    input = "part Score\n  |: 1-6 [1 7a-10a :| [2 7b\n  |: 8-9 11-16 :|\ncut 9-11 every pass\n"
+    expect run_command("{each("marks", "order")} -", input: input) == CommandResult {
+      exit_code: 1,
+      stderr: "pencil: line 3: Score: bar 10 is missing before 11-16\n",
+    }
+  })
+}
+
+test "the numbers may go on from a longer ending straight after a lettered bar" with scenarios {
+  with_tool(() => {
+    input = "part Score\n  |: 1-6 [1 7a-10a :| [2 7b\n  |: 11-16 :|\n"
+    expect run_command("order -", input: input) == CommandResult {
+      stdout: """
+        Score: 29 bars
+           1: 1-6
+           7: 7a-10a
+          11: 1-6 pass 2
+          17: 7b
+          18: 11-16
+          24: 11-16 pass 2
+
+        """,
+    }
+  })
+}

@@ -51,6 +51,14 @@ test "nor one that's skipped in the bars after the endings" {
   expect music_refusal("1 [1 2a-5a :| [2 2b 4-8") == "bar 3 is missing before 4-8"
 }
 
+test "the numbers can't leap after a bar without a letter" {
+  opening = "|: 1-6 [1 7a-10a :| [2"
+  expect music_refusal("{opening} 7b 11-16") == "accepted"
+  expect music_refusal("{opening} 7b 8-9 11-16") == "bar 10 is missing before 11-16"
+  expect music_refusal("{opening} 7b |: 8-9 :| 11-16") == "bar 10 is missing before 11-16"
+  expect music_refusal("{opening} 7 11-16") == "bar 8 is missing before 11-16"
+}
+
 test "a bar's letter may be in upper case" {
   expect music_refusal("1-14 [1 15A-16A :| [2 15B 17") == "accepted"
   expect music_refusal("1-14 15a 15A") == "bar 15a can't come after bar 15a"
