@@ -63,6 +63,9 @@ pub type Draft {
   claim every passage in @passages {
     @highest.get(passage.first.letter) is some(number) and passage.last.number <= number
   }
+  claim every _, number in @highest {
+    any passage in @passages { passage.last.number == number }
+  }
   claim every passage in @passages {
     if passage.rehearsal_letter is some(letter) { @rehearsal_letters.has(letter) }
   }

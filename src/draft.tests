@@ -168,8 +168,8 @@ test "a bar that's left out in or after a last ending is missed, however they're
     number = at + 2
     found = refusal("{opening} {(names[..at] + names[at + 1..]).join(" ")}")
 
-    // After a shorter last ending, the numbers may go on from the longer one.
-    if number == first_ending_to and number >= letters_to {
+    // Straight after the last lettered bar, the numbers may go on from the longer ending.
+    if number == first_ending_to and number - 1 <= letters_to <= number {
       expect found is none
     } else {
       expect found is some(message) and message.starts_with("Oboe: bar {number}")

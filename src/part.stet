@@ -71,6 +71,7 @@ pub fn Part.new(take name: Text, take passages: List<Passage>, take repeats: Lis
 // What holds of a part, and of the beginning of one that's still being read.
 pub spec fn is_sound(passages: [Passage], repeats: [Repeat]) -> Bool {
   numbers_rise(passages)
+    and numbers_go_on(passages)
     and letters_differ(passages)
     and (every repeat in repeats { is_sound_repeat(repeat) and end_of(repeat) <= passages.size })
     and (every at, passage in passages {
@@ -92,6 +93,19 @@ spec fn numbers_rise(passages: [Passage]) -> Bool {
   every later in 0..passages.size, earlier in 0..later {
     passages[earlier].first.letter != passages[later].first.letter
       or passages[earlier].last.number < passages[later].first.number
+  }
+}
+
+// So no bar is missing. The numbers only leap where a run of lettered bars ends, as a shorter
+// ending does, and then they go on from an earlier bar.
+spec fn numbers_go_on(passages: [Passage]) -> Bool {
+  every at in 1..passages.size {
+    passages[at].first.number <= passages[at - 1].last.number + 1
+      or (passages[at - 1].last.letter is not none
+        and passages[at - 1].last.letter != passages[at].first.letter
+        and any earlier in 0..at {
+          passages[earlier].last.number + 1 == passages[at].first.number
+        })
   }
 }
 
