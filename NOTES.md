@@ -22,9 +22,9 @@ None.
 - Words of the notation, the letters of bars and rehearsal letters may be in upper or lower case, and a
   range may use an en dash. Rehearsal letters are printed in capitals.
 - A part may begin at any bar number, such as 0 for an upbeat. After that, a number that's skipped
-  or used twice is refused. Bars with different letters may share a number. After a shorter ending,
-  the numbers may leap ahead to go on from the longest, as in `[1 2a-5a :| [2 2b 6`, but not within a
-  run of bars with one letter. A bar number has to fit in 32 bits.
+  or used twice is refused. Bars with different letters may share a number. README.md gives the one
+  leap that's allowed, which can't be within a run of bars with one letter. A bar number has to fit in
+  32 bits.
 - There's no longest piece. A slip such as `1-400000000` is reported if another part disagrees, but
   otherwise `pencil marks` runs out of memory.
 - Two parts can't have the same name, however its accents were typed.

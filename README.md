@@ -75,6 +75,11 @@ a CR alone, U+000B, U+000C, U+0085, U+2028 or U+2029.
 | `D.C. al Fine with repeats` | any return whose repeats are played again |
 | `@B 9-16`, `@12 rest 17-24` | a rehearsal letter, of A to Z and 0 to 9, on the next bar or the first bar of the next rest |
 
+A bar number that's skipped is refused. The numbers may leap ahead to go on from a longer ending, but
+nothing shows where a last ending stops, so they may only do it straight after a bar with a letter. After
+`|: 1-6 [1 7a-10a :|`, you can write `[2 7b 11-16`, but not `[2 7b 8-9 11-16` or `[2 7 11-16`. Bars that
+are left out at that one leap aren't noticed, unless another part disagrees.
+
 A part may have any of the score's letters, or others, or none. If it writes a repeat or a return out,
 give each letter only the first time.
 
@@ -140,6 +145,8 @@ src/signs.stet states those rules for the proofs.
 
 Proved, for every part that's accepted:
 - Its repeats don't overlap, each sign leads to a bar of the part, and no two bars have the same name.
+- Its bar numbers only leap ahead where a run of bars with one letter ends, and then to the number after
+  an earlier bar's.
 - No rehearsal letter is on two bars, and a place such as `4 before @C` can only mean one bar.
 - No return uses a Segno, a Fine or a To Coda in an ending that has a `:|`.
 - Unfolding it ends, and can only crash by running out of memory.

@@ -204,7 +204,8 @@ fn Draft.add_letter(edit self, letter: Str) {
   @waiting = WaitingLetter { letter, line: @line }
 }
 
-// A bar's number may only leap ahead to go on from a longer ending, and not within a lettered run.
+// A bar's number may only leap ahead to go on from a longer ending. Nothing shows where a last
+// ending stops, so that has to be straight after a bar with a letter, and not within its run.
 fn Draft.skipped_before(self, bar: BarName) -> BarName? {
   before = (try @passages.last()).last
   if Int(bar.number) <= Int(before.number) + 1 { return none }
@@ -216,6 +217,8 @@ fn Draft.skipped_before(self, bar: BarName) -> BarName? {
     BarName { number: before.number + 1 }
   } else if bar.number - 1 > highest {
     BarName { number: highest + 1 }
+  } else if before.letter is none {
+    BarName { number: before.number + 1 }
   } else {
     none
   }
