@@ -670,3 +670,20 @@ test "the numbers may go on from a longer ending straight after a lettered bar" 
     }
   })
 }
+
+test "a no-break space is an ordinary one, even in a part's name" with scenarios {
+  with_tool(() => {
+    input = "part\u{a0}Oboe\u{a0}I\n\u{a0}\u{a0}|: 1-8 :|\u{a0}9-16\u{a0}# pasted\ncut\u{a0}3 pass\u{202f}2\n"
+    expect run_command("marks -", input: input) == CommandResult {
+      stdout: """
+        cut 3 pass 2 (1 bar)
+        Every part plays 23 of its 24 bars.
+        "2nd time" means the second time that a player gets there, with the cuts made.
+
+        Oboe I
+          After bar 2, 2nd time only: jump to bar 4.
+
+        """,
+    }
+  })
+}
