@@ -16,11 +16,13 @@ None.
 10. A bar that's cut on every pass is never played.
 11. After a jump back, a player never has to decide alone whether to take a repeat that they've gone
     back to, or which of its endings.
-12. The kinds of line end in a file never change its answer.
+12. The kinds of line end and space in a file never change its answer.
 
 ## Other rules
 - Words of the notation, the letters of bars and rehearsal letters may be in upper or lower case, and a
   range may use an en dash. Rehearsal letters are printed in capitals.
+- A space is any character that Unicode calls white space, and that doesn't end a line. U+200B, the
+  zero-width space, isn't one. A part's name is printed with one ordinary space between its words.
 - A part may begin at any bar number, such as 0 for an upbeat. After that, a number that's skipped
   or used twice is refused. Bars with different letters may share a number. README.md gives the one
   leap that's allowed, which can't be within a run of bars with one letter. A bar number has to fit in

@@ -59,8 +59,9 @@ Tuba
 ## The notation
 
 A line `part NAME` begins a part, and its bars and signs follow in page order, on as many lines as you
-like. Put spaces between them. A word that begins with `#` starts a comment. A line ends at LF, CR LF,
-a CR alone, U+000B, U+000C, U+0085, U+2028 or U+2029.
+like. Put spaces between them. A word that begins with `#` starts a comment. Any Unicode space counts as
+an ordinary one, even in a part's name. A line ends at LF, CR LF, a CR alone, U+000B, U+000C, U+0085,
+U+2028 or U+2029.
 
 | Write | For |
 |-|-|
@@ -194,8 +195,8 @@ Only tested:
 - That the cuts which a refusal suggests leave out the bars that were asked for.
 - What `pencil order` prints, and that the reports of lengths and letters name just the parts that
   differ, each with the first wrong letter that it plays.
-- Reading the file, printing and the exit codes. Files that are retyped with every kind of line end have
-  to get the same answer, with the same line in a refusal.
+- Reading the file, printing and the exit codes. Files that are retyped with every kind of line end and
+  space have to get the same answer, with the same line in a refusal.
 
 Outside unfolding, indexes and arithmetic are checked as the program runs, so a bug there would stop it.
 

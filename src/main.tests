@@ -588,7 +588,10 @@ const line_ends: List<Text> = [
   "\u{2029}",
 ]
 
-// Types a file again, with any kind of line end in place of each LF.
+const spaces = " \t\u{a0}\u{1680}\u{2000}\u{2001}\u{2002}\u{2003}\u{2004}\u{2005}\u{2006}\u{2007}"
+  + "\u{2008}\u{2009}\u{200a}\u{202f}\u{205f}\u{3000}"
+
+// Types a file again, with any kind of line end for each LF, and any kind of space for each space.
 fn retyped(edit rng: random.Rng, plain: [u8]) -> List<u8> {
   var typed = List<u8>()
   for byte in plain {
@@ -596,6 +599,8 @@ fn retyped(edit rng: random.Rng, plain: [u8]) -> List<u8> {
       // An LF straight after a CR would be part of the same line end.
       kinds = line_ends.filter(end => end != "\n" or typed.last() != '\r')
       typed.extend(kinds[rng.below(kinds.size)])
+    } else if byte == ' ' {
+      typed.extend("{spaces.char_list()[rng.below(spaces.char_count())]}")
     } else {
       typed.push(byte)
     }
@@ -621,7 +626,8 @@ const commented = """
 
   """
 
-test "the kinds of line end in a file never change its answer" (seed: u64) with scenarios {
+test "the kinds of line end and space in a file never change its answer" (seed: u64)
+    with scenarios {
   with_tool(() => {
     var rng = random.new(seed)
     files = [

@@ -1,5 +1,6 @@
 // Reads the words on one line of the notation.
 
+import unicode
 import ./page { Cue }
 import ./part { BarName, Pass }
 
@@ -11,7 +12,7 @@ pub type Words { pub readonly line: Int, all: List<Text>, at: Size }
 // A word that begins with # starts a comment, so the # in "Horn in F#" doesn't.
 pub fn Words.new(line: Int, text: Str) -> Words {
   var all = List<Text>()
-  for word in text.words() {
+  for word in unicode.words(text) {
     if word.starts_with("#") { break }
     all.push(word)
   }
