@@ -27,6 +27,19 @@ grep -qF 'Every part plays 92000 of its 100000 bars.' out
 [ "$(grep -c ': jump to' out)" = 150000 ]
 [ "$(grep -c 'every time: count 4 bars instead of 6' out)" = 50000 ]
 
+# The same music with a jump back in each cut repeat, and a CR alone to end each line.
+awk '/^cut/ { split($2, bars, "-"); $0 = "cut " bars[1] "-" bars[1] + 7 " pass 1" } { printf "%s\r", $0 }' in > back
+"$PROGRAM" marks back > out
+grep -qF 'Every part plays 92000 of its 100000 bars.' out
+[ "$(grep -c ': jump back to' out)" = 50000 ]
+[ "$(grep -c ': ignore the repeat and play on to' out)" = 50000 ]
+
+# The most passes that a repeat can have, each with a reminder.
+printf 'part Score\n|: 1-8 :|x65535 9\ncut 8 pass 1\n' > back
+"$PROGRAM" marks back > out
+grep -qF ' and 65533rd time only: take the repeat.' out
+grep -qF 'After bar 8, 65534th time only: ignore the repeat and play on to bar 9.' out
+
 # The most passes that a repeat can have, twice over.
 printf 'part Score\n|: 1-8 :|x65535 9 D.C. with repeats\ncut 3-4 every pass\n' > every
 "$PROGRAM" marks every > out
