@@ -1,7 +1,10 @@
 # Notes
 
 ## Open questions
-None.
+- **After a jump back, should a Fine or a To Coda partway through a repeat get a reminder too?** It only
+  counts on the last pass, so it depends on how a player counts, but it isn't one of the choices that
+  get one. In `|: 1-2 Fine 3-4 :| 5-6 D.C. al Fine with repeats`, `cut 4 pass 1` marks bar 4 each time,
+  and the Fine never.
 
 ## Rules that must always hold
 1. Following the new markings, every part plays the same sequence of bars.

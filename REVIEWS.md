@@ -1,4 +1,6 @@
 # Reviews
+The bug below is fixed, and the owner has settled all ten questions. Questions 1, 5, 7 and 10 changed
+the program, and the others left it as it was.
 
 ## 2027-01-08, at 4283492
 No bug was found.
