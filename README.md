@@ -116,7 +116,7 @@ astray.
 
 In a part that has letters, each bar or rest is followed by its place from that part's nearest letter,
 as in `jump to bar 29 [4 before @C]`. It's counted as in a cut, but along that part's own page, and to
-the first bar of a rest.
+the first bar of a rest. A bar that's as near to two letters is placed after the earlier one.
 
 ## After a jump back
 
@@ -137,6 +137,7 @@ to each marked bar, and where there's no instruction, to go by the signs that th
 - They count a repeat's passes by the times that they've taken its `:|`, and a finished repeat stays
   finished until they take a return `with repeats`. After a jump back, that still decides a repeat that
   begins after the bar that they left, and whether a Fine or a To Coda partway through a repeat is due.
+  Neither of those gets a reminder.
 
 ## What's proved and what's tested
 
@@ -203,4 +204,5 @@ Outside unfolding, indexes and arithmetic are checked as the program runs, so a 
 Only lengths and letters are compared, so two slips in one part that cancel out aren't noticed, unless
 a letter that it shares is first reached between them. 100 parts of 100,000 bars with 1,000 cuts take
 about three seconds, even with 5,000 letters in each. Memory grows by about 160 bytes for each bar of
-the playing order, and by about 50 more for each further part.
+the playing order, and by about 50 more for each further part. There's no longest piece, so a slip such
+as `1-400000000` makes `pencil marks` run out of memory, unless another part disagrees.
