@@ -79,7 +79,9 @@ U+2028 or U+2029.
 A bar number that's skipped is refused. The numbers may leap ahead to go on from a longer ending, but
 nothing shows where a last ending stops, so they may only do it straight after a bar with a letter. After
 `|: 1-6 [1 7a-10a :|`, you can write `[2 7b 11-16`, but not `[2 7b 8-9 11-16` or `[2 7 11-16`. Bars that
-are left out at that one leap aren't noticed, unless another part disagrees.
+are left out at that one leap aren't noticed, unless another part disagrees. Nor is a later ending that
+begins at too low a number, or at the wrong one of the numbers that an earlier ending has reached. After
+`|: 1-16 [1 17a-18a :|`, the slips `[2 7b-18b` and `[2 18b` are accepted just as `[2 17b-18b` is.
 
 A part may have any of the score's letters, or others, or none. If it writes a repeat or a return out,
 give each letter only the first time.
@@ -88,7 +90,9 @@ Each cut has a line of its own, and names bars of the first part, which is the c
 of its ends are left out, except for the bar after `to`. `pass 2` is the second time that a bar is
 played in the uncut score, and a bar that's only played once needs no pass. A range leaves out all
 that's played from its first bar to its last, including any repeat or return between them, so check the
-size that the sheet gives for it.
+size that the sheet gives for it. It goes by the playing order even if it has a dash, so its numbers may
+run backwards. In `1-4 |: 5-8 :| D.C.`, `cut 7-2 pass 2` takes out bars 7, 8, 1 and 2, and
+`cut 2-7 pass 2` is refused, since pass 2 of bar 7 comes first.
 
 | Write | To leave out |
 |-|-|
