@@ -49,3 +49,13 @@ proof fn order_is_walked(part: Part, order: [Size], next: Size?) {
     prove spots[..spots.size - 1] == before + first_bars(passage, offset)
   }
 }
+
+// Reading a part bar by bar agrees with unfolding it passage by passage.
+pub proof fn uncut_route_follows_print(part: Part, order: [Size], visits: [Visit]) {
+  require signs.leads_through(part, order, none)
+  require every at in order { at < part.passages.size }
+  require route.is_whole(part, order, visits)
+  claim follows_print(part, visits)
+
+  order_is_walked(part, order, none)
+}
