@@ -13,16 +13,29 @@ import ./signs { Sign }
 // can't tell that a pass they never played has gone by.
 pub data Occasion { spot: Bar, time: Int }
 
-// What the print says to do after a visit. `to` is none if it says to stop. A repeat or a return
-// `is_taken` whenever the player goes back into the bars that it replays, even partway.
-pub data Direction { sign: Sign, to: Bar?, is_taken: Bool }
+// How a player gets from one spot to the next.
+pub type Move =
+  | stop
+  | go_ahead(to: Bar)   // to a spot that's further down the page
+  | take_sign(to: Bar)  // back into the bars that a repeat or a return replays, even partway
+  | jump_back(to: Bar)  // back without taking a sign
 
-// A jump that goes where the print does is a reminder, for a player who's in doubt.
-pub data Jump { to: Bar?, printed: Direction }
+pub fn Move.destination(self) -> Bar? {
+  match self {
+    :stop => none
+    :go_ahead(to) | :take_sign(to) | :jump_back(to) => to
+  }
+}
+
+// A detour leaves the way that the print leads, and a reminder confirms it.
+pub type Purpose = detour | reminder
+
+// What a player is told to do after a visit. `sign` is the one that's due there.
+pub data Direction { purpose: Purpose, sign: Sign, move: Move }
 
 pub data Markings {
   start: Bar,
-  jumps: Map<Occasion, Jump>,
+  directions: Map<Occasion, Direction>,
   recounts: Map<Occasion, Int>,
   times_visited: Map<Bar, Int>,
 }
@@ -40,49 +53,41 @@ pub fn translate(part: Part, visits: [Visit]) -> Markings {
 
   spots = visits.map(visit => visit.spot)
   times = passes.number(spots)
-  printed = directions(part, spots)
-  in_doubt = doubts(part, spots, printed)
+  steps = directions_along(part, spots)
+  in_doubt = doubts(part, spots, steps)
   proof each_step_is_walked(part, spots, none)
-  var jumps = Map<Occasion, Jump>(), recounts = Map<Occasion, Int>()
+  var directions = Map<Occasion, Direction>(), recounts = Map<Occasion, Int>()
   var times_visited = Map<Bar, Int>()
   for at, visit in visits {
     invariant every later in at..visits.size {
-      not jumps.has(Occasion { spot: spots[later], time: times[later] })
+      not directions.has(Occasion { spot: spots[later], time: times[later] })
         and not recounts.has(Occasion { spot: spots[later], time: times[later] })
     }
 
     invariant every done in 0..at { is_counted(recounts, part, visits[done], times[done]) }
     invariant every done in 0..at {
-      jumps.get(Occasion { spot: spots[done], time: times[done] })
-        == if printed[done].to == spots.get(done + 1) and not in_doubt[done] {
-          none
-        } else {
-          Jump { to: spots.get(done + 1), printed: printed[done] }
-        }
+      directions.get(Occasion { spot: spots[done], time: times[done] })
+        == if steps[done].purpose is :detour or in_doubt[done] { steps[done] } else { none }
     }
 
     invariant every spot: Bar {
       (times_visited.get(spot) else 0) == spots[..at].count(each => each == spot)
     }
 
-    invariant if follows_print(part, visits) { jumps.size == 0 and recounts.size == 0 }
+    invariant if follows_print(part, visits) { directions.size == 0 and recounts.size == 0 }
 
     occasion = Occasion { spot: visit.spot, time: times[at] }
-    next: Bar? = spots.get(at + 1)
-    if printed[at].to != next or in_doubt[at] {
-      jumps[occasion] = Jump { to: next, printed: printed[at] }
-    }
-
+    if steps[at].purpose is :detour or in_doubt[at] { directions[occasion] = steps[at] }
     if visit.bars != route.printed_count(part, visit.spot) { recounts[occasion] = visit.bars }
     times_visited[visit.spot] = times[at]
   }
 
-  Markings { start: spots[0], jumps, recounts, times_visited }
+  Markings { start: spots[0], directions, recounts, times_visited }
 }
 
-// Returns what the print says after each spot, to a player who has come by the spots before it.
+// Returns the direction that would lead a player on from each spot, whether or not they need it.
 // They remember only the signs that they took, and not those that were ignored or jumped over.
-fn directions(part: Part, spots: [Bar]) -> List<Direction> {
+fn directions_along(part: Part, spots: [Bar]) -> List<Direction> {
   claim result.size == spots.size
   claim every at in 0..spots.size {
     is_direction(
@@ -107,29 +112,42 @@ fn directions(part: Part, spots: [Bar]) -> List<Direction> {
       )
     }
 
+    next: Bar? = spots.get(at + 1)
     if route.ends_passage(part, spot) {
       turn = memory.turn(part, spot.passage)
-      to = turn.to.map(passage => Bar { passage, offset: 0 })
-      is_taken = goes_back_with(to, spot, spots.get(at + 1))
-      if is_taken { memory.remember(turn.sign) }
-      found.push(Direction { sign: turn.sign, to, is_taken })
+      printed = turn.to.map(passage => Bar { passage, offset: 0 })
+      move = move_between(spot, next, is_taken: goes_back_with(printed, spot, next))
+      if move is :take_sign(_) { memory.remember(turn.sign) }
+      found.push(Direction { purpose: purpose_of(printed, next), sign: turn.sign, move })
     } else {
-      found.push(Direction { sign: :no_sign, to: route.next_on_page(part, spot), is_taken: false })
+      purpose = purpose_of(route.next_on_page(part, spot), next)
+      move = move_between(spot, next, is_taken: false)
+      found.push(Direction { purpose, sign: :no_sign, move })
     }
   }
 
   found
 }
 
+fn purpose_of(printed: Bar?, next: Bar?) -> Purpose {
+  if printed == next { :reminder } else { :detour }
+}
+
+// Only this decides what's a jump back, so reminders follow just where the sheet has those words.
+fn move_between(spot: Bar, next: Bar?, is_taken: Bool) -> Move {
+  to = next else return :stop
+  if is_taken { return :take_sign(to) }
+  if to <= spot { :jump_back(to) } else { :go_ahead(to) }
+}
+
 fn goes_back_with(printed: Bar?, spot: Bar, next: Bar?) -> Bool {
   printed is some(start) and next is some(to) and start.passage <= to.passage <= spot.passage
 }
 
-// Returns whether the player is in doubt after each spot, given what the print says there.
-fn doubts(part: Part, spots: [Bar], printed: [Direction]) -> List<Bool> {
-  proved require printed.size == spots.size and every at in 0..spots.size {
-    printed[at].is_taken
-      == takes_sign(part, taken_by(part, spots[..at], spots[at]), spots[at], spots.get(at + 1))
+// Returns whether the player is in doubt after each spot, given how they move on from each.
+fn doubts(part: Part, spots: [Bar], steps: [Direction]) -> List<Bool> {
+  proved require steps.size == spots.size and every at in 0..spots.size {
+    (steps[at].move is :jump_back(_)) == jumps_back(part, spots, at)
   }
 
   claim result.size == spots.size
@@ -145,9 +163,7 @@ fn doubts(part: Part, spots: [Bar], printed: [Direction]) -> List<Bool> {
     }
 
     found.push(choice_after(part, spot) is some(start) and start < unsettled)
-    if spots.get(at + 1) is some(next) and next <= spot and not printed[at].is_taken {
-      unsettled = max(unsettled, spot.passage + 1)
-    }
+    if steps[at].move is :jump_back(_) { unsettled = max(unsettled, spot.passage + 1) }
   }
 
   found

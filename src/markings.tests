@@ -6,8 +6,9 @@ fn marks(music: Str, bars: [(Size, Size)]) -> List<(Size, Size, Int, Text)> {
   visits = route.visits(oboe, bars.map(((passage, offset)) => Bar { passage, offset }))
   found = translate(oboe, visits)
   recounts = found.recounts.map((at, bars_left) => (at, "count {bars_left}"))
-  jumps =
-    found.jumps.map((at, jump) => (at, jump.to.map(to => "to {oboe.bar_name(to)}") else "stop"))
+  jumps = found.directions.map(
+    (at, said) => (at, said.move.destination().map(to => "to {oboe.bar_name(to)}") else "stop")
+  )
   (recounts + jumps).map(((at, detail)) => (at.spot.passage, at.spot.offset, at.time, detail))
 }
 

@@ -2,11 +2,12 @@
 
 import ./ensemble { Ensemble }
 import ./listing { bars_text }
-import ./markings { Direction, Jump, Markings, Occasion }
+import ./markings { Direction, Markings, Move }
 import ./page { Page }
 import ./part { Bar, Part, range_text }
 import ./plan { Plan }
 import ./route
+import ./signs { Sign }
 
 const legend = "\"2nd time\" means the second time that a player gets there, with the cuts made."
 
@@ -27,8 +28,8 @@ pub fn write(orchestra: Ensemble, made: Plan) -> Text {
   text
 }
 
-// At one spot, a recount comes before a jump.
-data Instruction { spot: Bar, is_jump: Bool, action: Text }
+// At one spot, a recount comes before the direction for what to do after it.
+data Instruction { spot: Bar, is_after: Bool, action: Text }
 
 fn instructions(part: Part, marks: Markings) -> List<Text> {
   page = Page(part)
@@ -36,12 +37,12 @@ fn instructions(part: Part, marks: Markings) -> List<Text> {
   var grouped = Map<Instruction, List<Int>>()
   for at, bars in marks.recounts {
     action = "count {bars_text(bars)} instead of {route.printed_count(part, at.spot)}"
-    grouped.get_or_insert(Instruction { spot: at.spot, is_jump: false, action }, []).push(at.time)
+    grouped.get_or_insert(Instruction { spot: at.spot, is_after: false, action }, []).push(at.time)
   }
 
-  for at, jump in marks.jumps {
-    action = jump_text(page, labels, at.spot, jump)
-    grouped.get_or_insert(Instruction { spot: at.spot, is_jump: true, action }, []).push(at.time)
+  for at, direction in marks.directions {
+    action = direction_text(page, labels, at.spot, direction)
+    grouped.get_or_insert(Instruction { spot: at.spot, is_after: true, action }, []).push(at.time)
   }
 
   var lines = List<Text>()
@@ -49,13 +50,11 @@ fn instructions(part: Part, marks: Markings) -> List<Text> {
     lines.push("Start at {target_text(page, labels, marks.start)}.")
   }
 
-  in_page_order =
-    grouped.entry_list().sorted_by(entry => (entry.key.spot.passage, entry.key.spot.offset))
-  for entry in in_page_order {
+  for entry in grouped.entry_list().sorted_by(each => each.key.spot) {
     spot = entry.key.spot
     when =
       times_text(entry.value, marks.times_visited.get(spot) else panic("a marked spot is visited"))
-    lead = if entry.key.is_jump { "After" } else { "In" }
+    lead = if entry.key.is_after { "After" } else { "In" }
 
     // The period of a final "D.C." also ends the sentence.
     lines.push("{lead} {spot_text(page, spot)}{when}: {entry.key.action.trim_suffix(".")}.")
@@ -65,60 +64,62 @@ fn instructions(part: Part, marks: Markings) -> List<Text> {
   lines
 }
 
-fn jump_text(page: Page, labels: Map<Size, Text>, spot: Bar, jump: Jump) -> Text {
-  if jump.to == jump.printed.to { return reminder_text(page, labels, spot, jump.printed) }
-
-  sign = overruled_sign(page.part, spot, jump)
-  if jump.printed.is_taken and sign is some(name) and jump.to is some(to) {
-    return "take the {name}, but from {target_text(page, labels, to)}"
-  }
-
-  way = way_text(page, labels, spot, jump.to)
-  if sign is some(name) { "ignore the {name} and {way}" } else { way }
+fn direction_text(page: Page, labels: Map<Size, Text>, spot: Bar, direction: Direction) -> Text {
+  way = way_text(page, labels, spot, direction)
+  name = ignored_sign(page.part, spot, direction) else return way
+  "ignore the {name} and {way}"
 }
 
-// Says what the print does at a repeat's :|, or at the bar line before its endings.
-fn reminder_text(page: Page, labels: Map<Size, Text>, spot: Bar, printed: Direction) -> Text {
-  way = match printed.sign {
-    :repeat(_) => return "take the repeat"
-    :return_sign(_, sign) => "take the {sign.kind.label}"
-    :no_sign | :ending(_) | :to_coda | :fine => way_text(page, labels, spot, printed.to)
+fn way_text(page: Page, labels: Map<Size, Text>, spot: Bar, direction: Direction) -> Text {
+  match direction.move {
+    :stop => "stop"
+    :go_ahead(to) => {
+      verb = if route.next_on_page(page.part, spot) == to { "play on" } else { "jump" }
+      "{verb} to {target_text(page, labels, to)}"
+    }
+    :take_sign(to) => {
+      name = sign_name(direction.sign) else panic("only a repeat or a return leads back")
+      match direction.purpose {
+        :reminder => "take the {name}"
+        :detour => "take the {name}, but from {target_text(page, labels, to)}"
+      }
+    }
+    :jump_back(to) => "jump back to {target_text(page, labels, to)}"
   }
-
-  if page.part.passages[spot.passage].ends_repeat { "ignore the repeat and {way}" } else { way }
 }
 
-fn way_text(page: Page, labels: Map<Size, Text>, spot: Bar, destination: Bar?) -> Text {
-  to = destination else return "stop"
-  verb = if route.next_on_page(page.part, spot) == to {
-    "play on"
-  } else if (to.passage, to.offset) <= (spot.passage, spot.offset) {
-    "jump back"
-  } else {
-    "jump"
-  }
-
-  "{verb} to {target_text(page, labels, to)}"
-}
-
-// Returns the name of the sign that the player would obey here, if it weren't for the mark.
-fn overruled_sign(part: Part, spot: Bar, jump: Jump) -> Text? {
-  match jump.printed.sign {
-    :no_sign => none
-    :repeat(_) => "repeat"
-    :ending(is_last) => if not is_last and leaves_repeat(part, spot, jump.to) {
+// Returns the name of the sign that the player has to be told to pass over, if there is one.
+fn ignored_sign(part: Part, spot: Bar, direction: Direction) -> Text? {
+  Direction { purpose, sign, move } = direction
+  match purpose {
+    // A player who has lost count might take a :| that isn't due.
+    :reminder => if part.passages[spot.passage].ends_repeat and sign is not :repeat(_) {
       "repeat"
     } else {
       none
     }
-    :return_sign(_, sign) => sign.kind.label
+    :detour => {
+      if move is :take_sign(_) { return none }
+
+      // To leave before the last ending is to drop the repeat's other passes.
+      if sign is :ending(false) and leaves_repeat(part, spot, move) { return "repeat" }
+      sign_name(sign)
+    }
+  }
+}
+
+fn sign_name(sign: Sign) -> Text? {
+  match sign {
+    :no_sign | :ending(_) => none
+    :repeat(_) => "repeat"
+    :return_sign(_, back) => back.kind.label
     :to_coda => "To Coda"
     :fine => "Fine"
   }
 }
 
-fn leaves_repeat(part: Part, spot: Bar, destination: Bar?) -> Bool {
-  to = destination else return true
+fn leaves_repeat(part: Part, spot: Bar, move: Move) -> Bool {
+  to = move.destination() else return true
   part.passages[to.passage].repeat != part.passages[spot.passage].repeat
 }
 

@@ -8,7 +8,7 @@ pub spec fn leads_along(marks: Markings, part: Part, visits: [Visit]) -> Bool {
   spots.first() == marks.start and every at in 0..visits.size {
     is_counted(marks.recounts, part, visits[at], passes.pass_at(spots, at))
       and is_led_on(
-        marks.jumps.get(Occasion { spot: spots[at], time: passes.pass_at(spots, at) }),
+        marks.directions.get(Occasion { spot: spots[at], time: passes.pass_at(spots, at) }),
         part,
         taken_by(part, spots[..at], spots[at]),
         spots[at],
@@ -23,20 +23,17 @@ spec fn is_counted(recounts: Map<Occasion, Int>, part: Part, visit: Visit, time:
     == (recounts.get(Occasion { spot: visit.spot, time }) else as_printed(part, visit.spot))
 }
 
-// There's a mark just where the print wouldn't lead to `next`, or the player is in doubt. A mark
-// also has to be right about the sign that's due, since the player is told whether to take that.
+// There's a mark just where the print wouldn't lead to `next`, or the player is in doubt.
 spec fn is_led_on(
-  mark: Jump?,
+  mark: Direction?,
   part: Part,
   taken: [Sign],
   spot: Bar,
   next: Bar?,
   in_doubt: Bool,
 ) -> Bool {
-  jump = mark else return print_leads(part, taken, spot, next) and not in_doubt
-  jump.to == next
-    and (jump.printed.to != next or in_doubt)
-    and is_direction(part, taken, spot, next, jump.printed)
+  said = mark else return print_leads(part, taken, spot, next) and not in_doubt
+  is_direction(part, taken, spot, next, said) and (said.purpose is :detour or in_doubt)
 }
 
 // Whether the player goes back from the spot `at` without taking a sign.
@@ -71,7 +68,7 @@ pub spec fn leaves_no_choice(marks: Markings, part: Part, visits: [Visit]) -> Bo
     if part.passages.get(spot.passage)?.repeat == index
         and is_before_sign(part, spot)
         and has_jumped_back(part, spots, at, repeat.start) {
-      marks.jumps.has(Occasion { spot, time: passes.pass_at(spots, at) })
+      marks.directions.has(Occasion { spot, time: passes.pass_at(spots, at) })
         or is_same_on_every_pass(part, spot.passage)
     }
   }
@@ -107,6 +104,8 @@ spec fn takes_sign(part: Part, taken: [Sign], spot: Bar, next: Bar?) -> Bool {
     and start <= bar.passage <= spot.passage
 }
 
+// A direction leads to `next`, and is a reminder just if the print does too. It also has to be
+// right about the sign that's due, since the player is told whether to take that.
 spec fn is_direction(part: Part, taken: [Sign], spot: Bar, next: Bar?, said: Direction) -> Bool {
   sign: Sign = if is_before_sign(part, spot) {
     signs.sign_due(part, taken, spot.passage)
@@ -115,8 +114,14 @@ spec fn is_direction(part: Part, taken: [Sign], spot: Bar, next: Bar?, said: Dir
   }
 
   said.sign == sign
-    and print_leads(part, taken, spot, said.to)
-    and said.is_taken == takes_sign(part, taken, spot, next)
+    and (said.purpose is :reminder) == print_leads(part, taken, spot, next)
+    and (said.move is :take_sign(_)) == takes_sign(part, taken, spot, next)
+    and match said.move {
+      :stop => next is none
+      :go_ahead(to) => next == to and spot < to
+      :take_sign(to) => next == to
+      :jump_back(to) => next == to and to <= spot
+    }
 }
 
 // The signs that a player takes who comes by these spots, and goes on to `next`.
@@ -141,6 +146,6 @@ pub spec fn follows_print(part: Part, visits: [Visit]) -> Bool {
 
 pub spec fn is_blank(marks: Markings) -> Bool {
   marks.start == Bar { passage: 0, offset: 0 }
-    and marks.jumps.size == 0
+    and marks.directions.size == 0
     and marks.recounts.size == 0
 }
