@@ -1,5 +1,8 @@
 // Translates the bars that a part has to play into pencil marks. We follow a player along the
-// route, and make a mark wherever the print alone would lead them off it, or leave them in doubt.
+// route, and make a mark wherever the print alone would lead them off it, and at each open choice.
+//
+// A choice comes at the end of a repeat's body, at its :| or before its endings. It's open once the
+// player has jumped back from that repeat or beyond it, since they may have lost count of passes.
 
 part specs/markings, proofs/markings
 
@@ -54,7 +57,7 @@ pub fn translate(part: Part, visits: [Visit]) -> Markings {
   spots = visits.map(visit => visit.spot)
   times = passes.number(spots)
   steps = directions_along(part, spots)
-  in_doubt = doubts(part, spots, steps)
+  is_open = open_choices(part, spots, steps)
   proof each_step_is_walked(part, spots, none)
   var directions = Map<Occasion, Direction>(), recounts = Map<Occasion, Int>()
   var times_visited = Map<Bar, Int>()
@@ -67,7 +70,7 @@ pub fn translate(part: Part, visits: [Visit]) -> Markings {
     invariant every done in 0..at { is_counted(recounts, part, visits[done], times[done]) }
     invariant every done in 0..at {
       directions.get(Occasion { spot: spots[done], time: times[done] })
-        == if steps[done].purpose is :detour or in_doubt[done] { steps[done] } else { none }
+        == if steps[done].purpose is :detour or is_open[done] { steps[done] } else { none }
     }
 
     invariant every spot: Bar {
@@ -77,7 +80,7 @@ pub fn translate(part: Part, visits: [Visit]) -> Markings {
     invariant if follows_print(part, visits) { directions.size == 0 and recounts.size == 0 }
 
     occasion = Occasion { spot: visit.spot, time: times[at] }
-    if steps[at].purpose is :detour or in_doubt[at] { directions[occasion] = steps[at] }
+    if steps[at].purpose is :detour or is_open[at] { directions[occasion] = steps[at] }
     if visit.bars != route.printed_count(part, visit.spot) { recounts[occasion] = visit.bars }
     times_visited[visit.spot] = times[at]
   }
@@ -144,37 +147,34 @@ fn goes_back_with(printed: Bar?, spot: Bar, next: Bar?) -> Bool {
   printed is some(start) and next is some(to) and start.passage <= to.passage <= spot.passage
 }
 
-// Returns whether the player is in doubt after each spot, given how they move on from each.
-fn doubts(part: Part, spots: [Bar], steps: [Direction]) -> List<Bool> {
+// Returns whether there's an open choice after each spot, given how the player moves on from each.
+fn open_choices(part: Part, spots: [Bar], steps: [Direction]) -> List<Bool> {
   proved require steps.size == spots.size and every at in 0..spots.size {
     (steps[at].move is :jump_back(_)) == jumps_back(part, spots, at)
   }
 
   claim result.size == spots.size
-  claim every at in 0..spots.size { result[at] == is_in_doubt(part, spots, at) }
+  claim every at in 0..spots.size { result[at] == is_open_choice(part, spots, at) }
 
-  // A repeat is in doubt if it begins at one of this many passages, from the top of the page.
-  var found = List<Bool>(), unsettled = 0
+  var found = List<Bool>()
+  var furthest_left: Size? = none  // the furthest passage that the player has jumped back from
   for at, spot in spots {
     invariant found.size == at
-    invariant every done in 0..at { found[done] == is_in_doubt(part, spots, done) }
+    invariant every done in 0..at { found[done] == is_open_choice(part, spots, done) }
     invariant every passage: Size {
-      has_jumped_back(part, spots, at, passage) == (passage < unsettled)
+      has_jumped_back(part, spots, at, passage) == (furthest_left is some(left) and passage <= left)
     }
 
-    found.push(choice_after(part, spot) is some(start) and start < unsettled)
-    if steps[at].move is :jump_back(_) { unsettled = max(unsettled, spot.passage + 1) }
+    found.push(furthest_left is some(left) and has_choice_after(part, spot, begun_by: left))
+    if steps[at].move is :jump_back(_) { furthest_left = max(furthest_left else 0, spot.passage) }
   }
 
   found
 }
 
-// If a repeat's body ends after this spot, at its :| or its endings, returns where it begins.
-fn choice_after(part: Part, spot: Bar) -> Size? {
-  repeat = part.repeats[try part.passages[spot.passage].repeat]
-  if spot.passage == repeat.body_end and route.ends_passage(part, spot) {
-    repeat.start
-  } else {
-    none
-  }
+// Whether there's a choice after this spot, in a repeat that begins at or before `begun_by`.
+fn has_choice_after(part: Part, spot: Bar, begun_by: Size) -> Bool {
+  index = part.passages[spot.passage].repeat else return false
+  repeat = part.repeats[index]
+  repeat.start <= begun_by and spot.passage == repeat.body_end and route.ends_passage(part, spot)
 }

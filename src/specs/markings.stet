@@ -13,7 +13,7 @@ pub spec fn leads_along(marks: Markings, part: Part, visits: [Visit]) -> Bool {
         taken_by(part, spots[..at], spots[at]),
         spots[at],
         spots.get(at + 1),
-        is_in_doubt(part, spots, at),
+        is_open_choice(part, spots, at),
       )
   }
 }
@@ -23,17 +23,17 @@ spec fn is_counted(recounts: Map<Occasion, Int>, part: Part, visit: Visit, time:
     == (recounts.get(Occasion { spot: visit.spot, time }) else as_printed(part, visit.spot))
 }
 
-// There's a mark just where the print wouldn't lead to `next`, or the player is in doubt.
+// There's a mark just where the print wouldn't lead to `next`, or there's an open choice.
 spec fn is_led_on(
   mark: Direction?,
   part: Part,
   taken: [Sign],
   spot: Bar,
   next: Bar?,
-  in_doubt: Bool,
+  is_open: Bool,
 ) -> Bool {
-  said = mark else return print_leads(part, taken, spot, next) and not in_doubt
-  is_direction(part, taken, spot, next, said) and (said.purpose is :detour or in_doubt)
+  said = mark else return print_leads(part, taken, spot, next) and not is_open
+  is_direction(part, taken, spot, next, said) and (said.purpose is :detour or is_open)
 }
 
 // Whether the player goes back from the spot `at` without taking a sign.
@@ -50,9 +50,9 @@ spec fn has_jumped_back(part: Part, spots: [Bar], at: Int, passage: Int) -> Bool
   }
 }
 
-// Nobody can know how a player counts their passes once they've jumped back. So they're in doubt at
-// the end of the body of each repeat that begins at or before the bar that they left.
-spec fn is_in_doubt(part: Part, spots: [Bar], at: Int) -> Bool {
+// Nobody can know how a player counts their passes once they've jumped back. So the choice is open
+// at the end of the body of each repeat that begins at or before the bar that they left.
+spec fn is_open_choice(part: Part, spots: [Bar], at: Int) -> Bool {
   spot = spots.get(at) else return false
   is_before_sign(part, spot) and any repeat in part.repeats {
     repeat.body_end == spot.passage and has_jumped_back(part, spots, at, repeat.start)
