@@ -47,5 +47,7 @@ test "a mistake in the file exits with 1, and a missing file or command with 2" 
     == CommandResult { exit_code: 1, stderr: "pencil: line 2: this line isn't UTF-8\n" }
   expect run_pencil("order none")
     == CommandResult { exit_code: 2, stderr: "pencil: none: no such file or folder\n" }
+  expect run_pencil("marks missing.txt")
+    == CommandResult { exit_code: 2, stderr: "pencil: missing.txt: no such file or folder\n" }
   expect run_pencil("").exit_code == 2
 }

@@ -1,7 +1,7 @@
 // Parts whose lengths or letters disagree are reported before any cut is made.
 
 import server/scenarios { CommandResult }
-import ../main { run_pencil }
+import ../main { refusal_for, run_pencil }
 
 with scenarios
 
@@ -23,6 +23,8 @@ test "order lists parts that disagree, and then reports them" {
 test "parts that disagree are reported before any cut is looked at" {
   expect run_pencil("marks -", uneven + each("cut 1 pass 2", "cut 99", "cut @Z"))
     == CommandResult { exit_code: 1, stderr: uneven_report }
+  expect refusal_for("part Score\n  1-4 :|\npart Oboe\n  1-4\ncut 99\n")
+    .contains("Oboe plays 4 bars, 4 fewer")
 }
 
 test "a slip of billions of bars is reported like any other" {

@@ -23,6 +23,30 @@ test "order lists each part's bars as they're played" {
   }
 }
 
+test "order counts each bar's passes through shared endings and a D.S." {
+  input = """
+    part Score
+      0 |: 1-3 [1,2 4a :| [3 4b
+      Segno 5-8 To Coda 9-10 D.S. al Coda
+      Coda 11-12
+    """
+  expect run_pencil("order -", input) == CommandResult {
+    stdout: """
+      Score: 25 bars
+         1: 0-3
+         5: 4a
+         6: 1-3 pass 2
+         9: 4a pass 2
+        10: 1-3 pass 3
+        13: 4b
+        14: 5-10
+        20: 5-8 pass 2
+        24: 11-12
+
+      """,
+  }
+}
+
 test "the numbers may go on from a longer ending straight after a lettered bar" {
   input = "part Score\n  |: 1-6 [1 7a-10a :| [2 7b\n  |: 11-16 :|\n"
   expect run_pencil("order -", input) == CommandResult {
@@ -45,4 +69,12 @@ test "a bar that's missing in the repeat after a longer ending is refused" {
     exit_code: 1,
     stderr: "pencil: line 3: Score: bar 10 is missing before 11-16\n",
   }
+}
+
+test "the numbers can't go on from a longer ending after a bar without a letter" {
+  expect run_pencil("order -", "part Score\n  |: 1-6 [1 7a-10a :|\n  [2 7 11-16\n")
+    == CommandResult {
+      exit_code: 1,
+      stderr: "pencil: line 3: Score: bar 8 is missing before 11-16\n",
+    }
 }

@@ -96,3 +96,70 @@ test "a repeat that begins after the bar that a player left gets no mark" {
 
     """
 }
+
+test "taking a repeat or a D.S. from a later bar is no jump back, so no reminder follows" {
+  input = """
+    part Score
+      1-2 |: 3-8 :| Segno 9-12 To Coda 13-16 D.S. al Coda Coda 17-20
+    part Tuba
+      rest 1-14 15-30
+    cut 3-4 pass 2
+    cut 9-10 pass 2
+    """
+  expect sheet_for(input) == """
+    cut 3 pass 2 through 4 pass 2 (2 bars)
+    cut 9 pass 2 through 10 pass 2 (2 bars)
+    Every part plays 26 of its 30 bars.
+
+    Score
+      After bar 8, 1st time only: take the repeat, but from bar 5.
+      After bar 16: take the D.S., but from bar 11.
+
+    Tuba
+      In the rest at 1-14: count 12 bars instead of 14.
+      After bar 22: jump to bar 25.
+
+    """
+}
+
+test "after a jump back, a player is told what to do at each arrival at a :|" {
+  input = """
+    part Score
+      |: 1-4 :| D.C. with repeats
+    part Oboe
+      1-16
+    cut 4 pass 1
+    """
+  expect sheet_for(input) == """
+    cut 4 pass 1 (1 bar)
+    Every part plays 15 of its 16 bars.
+
+    Score
+      After bar 3, 1st time only: jump back to bar 1.
+      After bar 4, 1st time only: take the repeat.
+      After bar 4, 2nd time only: ignore the repeat and take the D.C.
+      After bar 4, 3rd time only: ignore the repeat and stop.
+
+    Oboe
+      After bar 3: jump to bar 5.
+
+    """
+}
+
+test "a Fine partway through a repeat gets no reminder" {
+  input = """
+    part Score
+      |: 1-2 Fine 3-4 :| 5-6 D.C. al Fine with repeats
+    cut 4 pass 1
+    """
+  expect sheet_for(input) == """
+    cut 4 pass 1 (1 bar)
+    Every part plays 15 of its 16 bars.
+
+    Score
+      After bar 3, 1st time only: jump back to bar 1.
+      After bar 4, 1st time only: ignore the repeat and play on to bar 5.
+      After bar 4, 2nd time only: take the repeat.
+
+    """
+}

@@ -71,3 +71,17 @@ test "the kinds of line end and space in a file never change its answer" (seed: 
     }
   }
 }
+
+test "a byte order mark, capitals, en dashes and rare line ends may be mixed" {
+  input = "\u{feff}PART Horn in F# # the score\u{85}  |: 1–4 :|X3 5\u{c}Cut 2 PASS 3\u{2029}"
+    + "cut 2–2 pass 1"
+  expect sheet_for(input) == """
+    cut 2 pass 3 (1 bar)
+    cut 2 pass 1 (1 bar)
+    Every part plays 11 of its 13 bars.
+
+    Horn in F#
+      After bar 1, 1st and 3rd time only: jump to bar 3.
+
+    """
+}
