@@ -1,20 +1,15 @@
 import random
 import ./composer
-import ./ensemble { Unfolded }
-import ./notation
+import ./fixtures { orchestra_of, piece_of }
+import ./plan
 
 // Returns the bars that are left, or the reason that a cut is refused.
-fn after_cuts(music: Str, lines: Str) -> Text {
-  piece = notation.parse("part Score\n{music}\n{lines}")
-  score = Unfolded(piece.parts[0])
-  timeline = Timeline(score.bar_names())
-  var extents = List<Extent>()
-  for written in piece.cuts {
-    cut = by_numbers(written, Page(score.part)) catch e { return e.message }
-    extents.push(extent_of(cut, score.part, timeline) catch e { return e.message })
-  }
-
-  kept_positions(score.bars(), extents).map(at => "{timeline.bars[at]}").join(" ")
+fn after_cuts(music: Str, cut_lines: Str) -> Text {
+  piece = piece_of(music, cut_lines)
+  orchestra = orchestra_of(piece)
+  made = plan.make(orchestra, piece.cuts) catch mistake { return mistake.message }
+  names = orchestra.parts[0].bar_names()
+  made.kept.map(at => "{names[at]}").join(" ")
 }
 
 const dance = "1 |: 2-4 :| 5-6"

@@ -3,6 +3,7 @@
 
 import random
 import ./composer
+import ./fixtures { music_refusal, part_of }
 import ./notation
 import ./reading
 
@@ -67,7 +68,7 @@ fn mentions(message: Str, symbol: Str) -> Bool {
 }
 
 fn expect_refused_or_obeyed(symbols: [Text]) {
-  piece = notation.parse("part Oboe\n{symbols.join("\n")}") catch mistake {
+  oboe = part_of(symbols.join("\n")) catch mistake {
     expect 2 <= mistake.line <= symbols.size + 1
 
     // The line has the sign that's wrong, or else the symbol that shouldn't follow it.
@@ -75,7 +76,7 @@ fn expect_refused_or_obeyed(symbols: [Text]) {
     return
   }
 
-  order = reading.unfold(piece.parts[0])
+  order = reading.unfold(oboe)
   steps = Set.of(List.filled_by(order.size - 1, at => (Int(order[at]), Int(order[at + 1]))))
   (leaps, end) = leaps_of(symbols)
   expect order[0] == 0 and order[order.size - 1] == end
@@ -103,21 +104,18 @@ test "wherever a rehearsal letter stands, it's on the next bar and changes nothi
 ) {
   var rng = random.new(seed)
   symbols = symbols_of(composer.compose(edit rng).notation())
-  plain = notation.parse("part Oboe\n{symbols.join("\n")}").parts[0]
+  plain = part_of(symbols.join("\n"))
   for at in 0..=symbols.size {
-    text = "part Oboe\n{(symbols[..at] + ["@B"] + symbols[at..]).join("\n")}"
+    music = (symbols[..at] + ["@B"] + symbols[at..]).join("\n")
     if not symbols[at..].any(is_bars) {
-      expect notation.parse(text) fails Mistake {
-        line: at + 2,
-        message: "Oboe: @B has no bar after it",
-      }
+      expect part_of(music) fails Mistake { line: at + 2, message: "Oboe: @B has no bar after it" }
 
       continue
     }
 
     var wanted = copy plain.passages
     wanted[symbols[..at].count(is_bars)].rehearsal_letter = "@B"
-    lettered = notation.parse(text).parts[0]
+    lettered = part_of(music)
     expect lettered.passages == wanted and lettered.repeats == plain.repeats
   }
 }
@@ -152,27 +150,22 @@ test "wherever a Segno, a Fine or a To Coda stands among other signs, it's refus
   }
 }
 
-fn refusal(music: Str) -> Text? {
-  _ = notation.parse("part Oboe\n{music}") catch mistake { return mistake.message }
-  none
-}
-
 test "a bar that's left out in or after a last ending is missed, however they're numbered" {
   first_ending_to = each(2..=6)
   letters_to = each(1..=7)
   names = List.filled_by(7, at => if at + 2 <= letters_to { "{at + 2}b" } else { "{at + 2}" })
   opening = "1 [1 2a-{first_ending_to}a :| [2"
-  expect refusal("{opening} {names.join(" ")}") is none
+  expect music_refusal("{opening} {names.join(" ")}") == "accepted"
 
   for at in 1..names.size - 1 {
     number = at + 2
-    found = refusal("{opening} {(names[..at] + names[at + 1..]).join(" ")}")
+    found = music_refusal("{opening} {(names[..at] + names[at + 1..]).join(" ")}")
 
     // Straight after the last lettered bar, the numbers may go on from the longer ending.
     if number == first_ending_to and number - 1 <= letters_to <= number {
-      expect found is none
+      expect found == "accepted"
     } else {
-      expect found is some(message) and message.starts_with("Oboe: bar {number}")
+      expect found.starts_with("bar {number}")
     }
   }
 }

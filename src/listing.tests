@@ -1,18 +1,15 @@
 import random
 import ./composer { Music }
 import ./ensemble { Ensemble }
+import ./fixtures { unfolded_part, unfolded_parts }
 import ./notation
-
-fn unfolded(name: Str, music: Music) -> Unfolded {
-  Unfolded(notation.parse("part {name}\n{music.notation()}").parts[0])
-}
 
 // The librarian looks up a bar's pass in this listing, so a slip in it would lead to a wrong cut.
 test "the playing order gives each bar's position and pass" (seed: u64) {
   var rng = random.new(seed)
   for _ in 0..10 {
     music = composer.compose(edit rng)
-    lines = playing_order(unfolded("Oboe", music)).lines().map(line => "{line}")
+    lines = playing_order(unfolded_part(music.notation())).lines().map(line => "{line}")
     var listed = List<Int>()
     for line in lines[1..] {
       words = line.words().list()
@@ -42,10 +39,10 @@ test "the report of lengths names just the parts that differ from the score" (se
   var rng = random.new(seed)
   score = composer.compose(edit rng)
   length = score.played().size
-  var parts: List<Unfolded> = [unfolded("Score", score)], wanted = List<Text>()
+  var parts: List<Unfolded> = [unfolded_part(score.notation(), "Score")], wanted = List<Text>()
   for index in 0..rng.between(0, 5) {
     music = if rng.chance(0.5) { score } else { composer.compose(edit rng) }
-    parts.push(unfolded("P{index}", music))
+    parts.push(unfolded_part(music.notation(), "P{index}"))
     bars = music.played().size
     lead = "  P{index} plays {bars.with_noun("bar", "bars")}"
     if bars > length { wanted.push("{lead}, {bars - length} more") }
@@ -59,9 +56,7 @@ test "the report of lengths names just the parts that differ from the score" (se
   expect report(parts) == wanted
 }
 
-fn letters_report(text: Str) -> List<Text> {
-  report(notation.parse(text).parts.map(part => Unfolded(part)))
-}
+fn letters_report(text: Str) -> List<Text> { report(unfolded_parts(notation.parse(text))) }
 
 test "a part is reported for the first wrong letter that it plays, wherever that's printed" {
   expect letters_report("part A\n1 @Y 2 @X 3-6\npart B\n1 [2 @X 2 :| [1 3 @Y 4 :| [3 5\n").last()
@@ -104,6 +99,8 @@ test "the report of letters names just the parts that differ from the first to h
     }
   }
 
-  lines = report(List.filled_by(musics.size, index => unfolded("P{index}", musics[index])))
+  lines = report(
+    List.filled_by(musics.size, index => unfolded_part(musics[index].notation(), "P{index}"))
+  )
   expect lines == lines.filter(line => line.contains(" plays ")) + wanted
 }

@@ -1,8 +1,8 @@
-import ./notation
+import ./fixtures { part_of }
 
 // Takes the bars as (passage, offset), and returns the marks as (passage, offset, time, detail).
-fn marks(music: Str, bars: [(Size, Size)]) -> List<(Size, Size, Int, Text)> {
-  oboe = notation.parse("part Oboe\n{music}").parts[0]
+fn marks_along(music: Str, bars: [(Size, Size)]) -> List<(Size, Size, Int, Text)> {
+  oboe = part_of(music)
   visits = route.visits(oboe, bars.map(((passage, offset)) => Bar { passage, offset }))
   found = translate(oboe, visits)
   recounts = found.recounts.map((at, bars_left) => (at, "count {bars_left}"))
@@ -13,20 +13,21 @@ fn marks(music: Str, bars: [(Size, Size)]) -> List<(Size, Size, Int, Text)> {
 }
 
 test "an uncut part needs no marks" {
-  expect marks("|: 1 rest 2-3 :|", [(0, 0), (1, 0), (1, 1), (0, 0), (1, 0), (1, 1)]).is_empty()
+  expect marks_along("|: 1 rest 2-3 :|", [(0, 0), (1, 0), (1, 1), (0, 0), (1, 0), (1, 1)])
+    .is_empty()
 }
 
 test "a jump is marked for the time that it's needed" {
-  expect marks("|: 1-3 :|", [(0, 0), (0, 1), (0, 2), (0, 0), (0, 2)]) == [(0, 0, 2, "to 3")]
-  expect marks("|: 1-2 :|", [(0, 0), (0, 1)]) == [(0, 1, 1, "stop")]
+  expect marks_along("|: 1-3 :|", [(0, 0), (0, 1), (0, 2), (0, 0), (0, 2)]) == [(0, 0, 2, "to 3")]
+  expect marks_along("|: 1-2 :|", [(0, 0), (0, 1)]) == [(0, 1, 1, "stop")]
 }
 
 test "going back partway counts as taking the repeat" {
-  expect marks("|: 1-2 :|", [(0, 0), (0, 1), (0, 1)]) == [(0, 1, 1, "to 2")]
+  expect marks_along("|: 1-2 :|", [(0, 0), (0, 1), (0, 1)]) == [(0, 1, 1, "to 2")]
 }
 
 test "a cut inside a rest only changes its count" {
-  expect marks("rest 1-4 5", [(0, 0), (0, 3), (1, 0)]) == [(0, 0, 1, "count 2")]
-  expect marks("|: rest 1-4 :|", [(0, 0), (0, 1), (0, 1), (0, 2), (0, 3)])
+  expect marks_along("rest 1-4 5", [(0, 0), (0, 3), (1, 0)]) == [(0, 0, 1, "count 2")]
+  expect marks_along("|: rest 1-4 :|", [(0, 0), (0, 1), (0, 1), (0, 2), (0, 3)])
     == [(0, 0, 1, "count 2"), (0, 0, 2, "count 3")]
 }

@@ -1,13 +1,7 @@
 import random
 import ./composer
+import ./fixtures { file_refusal, music_refusal, part_of }
 import ./page { Page }
-
-fn refusal(text: Str) -> Text {
-  _ = parse(text) catch e { return "{e.line}: {e.message}" }
-  "accepted"
-}
-
-fn music_refusal(music: Str) -> Text { refusal("part Oboe\n{music}").trim_prefix("2: Oboe: ") }
 
 test "reads names, bars and rests, and skips comments" {
   piece = parse(
@@ -19,18 +13,18 @@ test "reads names, bars and rests, and skips comments" {
 }
 
 test "every part needs bars and a name of its own" {
-  expect refusal("") == "1: there are no parts"
-  expect refusal("\n1-8") == "2: expected a line such as \"part Violin I\""
-  expect refusal("part\n1-8") == "1: a part needs a name"
-  expect refusal("part A\u{1b}\n1") == "1: this name has a character that can't be printed"
-  expect refusal("part A\npart B\n1") == "1: A: this part has no bars"
-  expect refusal("part A\n1\npart A\n1") == "3: there is already a part called A"
+  expect file_refusal("") == "1: there are no parts"
+  expect file_refusal("\n1-8") == "2: expected a line such as \"part Violin I\""
+  expect file_refusal("part\n1-8") == "1: a part needs a name"
+  expect file_refusal("part A\u{1b}\n1") == "1: this name has a character that can't be printed"
+  expect file_refusal("part A\npart B\n1") == "1: A: this part has no bars"
+  expect file_refusal("part A\n1\npart A\n1") == "3: there is already a part called A"
 }
 
 test "a name is the same however its accents were typed" {
-  expect refusal("part Lesn\u{ed} roh\n1\npart Lesni\u{301} roh\n1")
+  expect file_refusal("part Lesn\u{ed} roh\n1\npart Lesni\u{301} roh\n1")
     == "3: there is already a part called Lesni\u{301} roh"
-  expect refusal("part Lesn\u{ed} roh\n1\npart Lesni roh\n1") == "accepted"
+  expect file_refusal("part Lesn\u{ed} roh\n1\npart Lesni roh\n1") == "accepted"
 }
 
 test "bar numbers neither repeat nor skip" {
@@ -106,14 +100,14 @@ test "endings that don't make sense are refused" {
 }
 
 test "a mistake that only shows later is still reported on its sign's line" {
-  expect refusal("part A\n1 |: 2\n3\n4") == "2: A: the |: at bar 2 has no :|"
-  expect refusal("part A\n1 [1 2\n3\n4")
+  expect file_refusal("part A\n1 |: 2\n3\n4") == "2: A: the |: at bar 2 has no :|"
+  expect file_refusal("part A\n1 [1 2\n3\n4")
     == "2: A: the endings at bar 2 need a :| and a second ending"
-  expect refusal("part A\n1 [1 2 :| [3 3\n4\n|: 5 :|")
+  expect file_refusal("part A\n1 [1 2 :| [3 3\n4\n|: 5 :|")
     == "2: A: the endings at bar 2 have to name each pass once, counting from 1"
-  expect refusal("part A\n1 [2 2 :|\n[1 3\n4")
+  expect file_refusal("part A\n1 [2 2 :|\n[1 3\n4")
     == "3: A: the last of the endings at bar 2 has to be for the last pass alone"
-  expect refusal("part A\n1 [1 2 Fine\n3\n4 :| [2 5")
+  expect file_refusal("part A\n1 [1 2 Fine\n3\n4 :| [2 5")
     == "2: A: Fine can't be in an ending that's followed by :|"
 }
 
@@ -131,7 +125,7 @@ test "a return needs the signs that it refers to" {
 }
 
 test "a sign that would never be obeyed is refused" {
-  expect refusal("part A\n1 Fine\n2 D.C.") == "2: A: no D.C. or D.S. refers to this Fine"
+  expect file_refusal("part A\n1 Fine\n2 D.C.") == "2: A: no D.C. or D.S. refers to this Fine"
   expect music_refusal("Segno 1 Segno 2 D.S.") == "no D.C. or D.S. refers to this Segno"
   expect music_refusal("1 Fine 2 D.C. al Fine 3")
     == "nothing can follow \"al Fine\", as it would never be played"
@@ -160,24 +154,24 @@ test "nor can it open a last ending that begins with a repeat" {
   expect music_refusal("|: 1 [1 2 :| [2 |: 3 Fine :| 4 D.C. al Fine") == "accepted"
 }
 
-fn letters(music: Str) -> List<Text> {
-  parse("part Oboe\n{music}").parts[0].passages
+fn letters_in(music: Str) -> List<Text> {
+  part_of(music).passages
     .filter_map(passage => passage.rehearsal_letter.map(letter => "{letter} {passage.first}"))
 }
 
 test "a rehearsal letter goes on the next bar or rest, and is kept in capitals" {
-  expect letters("@a 1-4 5 @12 rest 6-9 @Bb2\n10 @012 11")
+  expect letters_in("@a 1-4 5 @12 rest 6-9 @Bb2\n10 @012 11")
     == ["@A 1", "@12 6", "@BB2 10", "@012 11"]
-  expect letters("1 [1 2a @B :| [2 2b To Coda 3 D.C. al Coda @C Coda 4") == ["@B 2b", "@C 4"]
-  expect refusal("part A\n@B 1\npart B\n@B 1") == "accepted"
+  expect letters_in("1 [1 2a @B :| [2 2b To Coda 3 D.C. al Coda @C Coda 4") == ["@B 2b", "@C 4"]
+  expect file_refusal("part A\n@B 1\npart B\n@B 1") == "accepted"
 }
 
 test "a rehearsal letter that doesn't mean one bar is refused with its line" {
-  expect refusal("part Score\n@A 1-8\n@B 9-16\n@a 17-24")
+  expect file_refusal("part Score\n@A 1-8\n@B 9-16\n@a 17-24")
     == "4: Score: @A is already on an earlier bar"
-  expect refusal("part A\n1 @B\n:|\n@C\n2") == "4: A: @C would be on the same bar as @B"
-  expect refusal("part A\n@B\n@B 1") == "3: A: @B would be on the same bar as @B"
-  expect refusal("part A\n1 @B\n:|\n{each("", "cut 1", "part B\n1")}")
+  expect file_refusal("part A\n1 @B\n:|\n@C\n2") == "4: A: @C would be on the same bar as @B"
+  expect file_refusal("part A\n@B\n@B 1") == "3: A: @B would be on the same bar as @B"
+  expect file_refusal("part A\n1 @B\n:|\n{each("", "cut 1", "part B\n1")}")
     == "2: A: @B has no bar after it"
   expect music_refusal(each("@B", "1 Fine 2 D.C. al Fine @B")) == "@B has no bar after it"
 }
@@ -206,20 +200,20 @@ test "reads each way to name a bar by a letter" {
 }
 
 test "a count from a letter has to be a number from 1 up" {
-  expect refusal(each("cut 0 before @C", "cut 1 to 00 after @C"))
+  expect file_refusal(each("cut 0 before @C", "cut 1 to 00 after @C"))
     == "1: bars are counted from 1, so for its own bar write the letter alone"
   count = each("4a", "+4", "four", "9223372036854775808")
-  expect refusal("cut {count} after @C") == "1: can't count \"{count}\" bars from a letter"
+  expect file_refusal("cut {count} after @C") == "1: can't count \"{count}\" bars from a letter"
 }
 
 test "a range with a dash can't have a letter" {
   range = each("@A-@B", "@A–8", "3-@B", "@A - @B", "1-4 before @C", "2 after @A-9 pass 2")
-  expect refusal("cut {range}")
+  expect file_refusal("cut {range}")
     == "1: a cut with a letter can't have a dash, so write \"through\" or \"to\""
 }
 
 test "a cut that can't be read is refused" {
-  expect refusal(
+  expect file_refusal(
     each(
       "cut 1 until 4",
       "cut 1-2 through 4",
@@ -230,11 +224,11 @@ test "a cut that can't be read is refused" {
       "cut @A @B",
     )
   ) == "1: a cut looks like \"cut 9-12 pass 2\" or \"cut 12 pass 2 through 20\""
-  expect refusal("cut 1 through 3-4") == "1: expected a single bar after \"through\""
-  expect refusal("cut 1 to 3-4") == "1: expected a single bar after \"to\""
-  expect refusal("cut 1 to") == "1: expected a bar number at the end of the line"
-  expect refusal("cut 1 pass") == "1: expected the number of a pass at the end of the line"
-  expect refusal("part A\n1\ncut 1\n2") == "4: expected a line such as \"part Violin I\""
+  expect file_refusal("cut 1 through 3-4") == "1: expected a single bar after \"through\""
+  expect file_refusal("cut 1 to 3-4") == "1: expected a single bar after \"to\""
+  expect file_refusal("cut 1 to") == "1: expected a bar number at the end of the line"
+  expect file_refusal("cut 1 pass") == "1: expected the number of a pass at the end of the line"
+  expect file_refusal("part A\n1\ncut 1\n2") == "4: expected a line such as \"part Violin I\""
 }
 
 test "reads \"every pass\" at the end of each form of cut, in either case" {
@@ -245,20 +239,20 @@ test "reads \"every pass\" at the end of each form of cut, in either case" {
 
 test "\"every pass\" is refused anywhere else in a cut" {
   tail = each("through 3", "to 3 every pass", "every pass", "2", "pass 2")
-  expect refusal("\ncut 2 every pass {tail}")
+  expect file_refusal("\ncut 2 every pass {tail}")
     == "2: \"every pass\" comes once, at the end of the line"
-  expect refusal(each("cut every pass", "cut every pass 2", "cut 2 to every pass 3"))
+  expect file_refusal(each("cut every pass", "cut every pass 2", "cut 2 to every pass 3"))
     == "1: can't read \"every\""
 }
 
 test "a cut on every pass can't have a pass number" {
   bars = each("2 pass 1", "2-3 pass 2", "2 pass 1 through 3", "2 to 3 pass 1")
-  expect refusal("cut {bars} every pass")
+  expect file_refusal("cut {bars} every pass")
     == "1: a cut with \"every pass\" can't have a pass number as well"
 }
 
 test "\"every\" means nothing without \"pass\"" {
-  expect refusal(
+  expect file_refusal(
     each("cut 2 every", "cut 2 every time", "cut 2 pass 1 every", "cut 2 every # pass")
   ) == "1: a cut looks like \"cut 9-12 pass 2\" or \"cut 12 pass 2 through 20\""
 }

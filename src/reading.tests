@@ -1,55 +1,54 @@
 import random
 import ./composer
-import ./ensemble { Unfolded }
-import ./notation
+import ./fixtures { part_of, unfolded_part }
 import ./part { range_text }
 
-fn unfolded(music: Str) -> Text {
-  oboe = notation.parse("part Oboe\n{music}").parts[0]
+fn passages_played(music: Str) -> Text {
+  oboe = part_of(music)
   unfold(oboe).map(at => range_text(oboe.passages[at].first, oboe.passages[at].last)).join(" ")
 }
 
 test "repeats" {
-  expect unfolded("1-4 rest 5-8") == "1-4 5-8"
-  expect unfolded("1 |: 2 3 :| 4") == "1 2 3 2 3 4"
-  expect unfolded("1 2 :| |: 3 :|x3") == "1 2 1 2 3 3 3"
+  expect passages_played("1-4 rest 5-8") == "1-4 5-8"
+  expect passages_played("1 |: 2 3 :| 4") == "1 2 3 2 3 4"
+  expect passages_played("1 2 :| |: 3 :|x3") == "1 2 1 2 3 3 3"
 }
 
 test "alternate endings" {
-  expect unfolded("|: 1-6 [1 7a-8a :| [2 7b-8b 9") == "1-6 7a-8a 1-6 7b-8b 9"
-  expect unfolded("1 [1,2 2 3 :| [3 4 |: 5 :|") == "1 2 3 1 2 3 1 4 5 5"
-  expect unfolded("|: 1 [1,3 2 :| [2. 3 :| [4 |: 4 :|") == "1 2 1 3 1 2 1 4 4"
+  expect passages_played("|: 1-6 [1 7a-8a :| [2 7b-8b 9") == "1-6 7a-8a 1-6 7b-8b 9"
+  expect passages_played("1 [1,2 2 3 :| [3 4 |: 5 :|") == "1 2 3 1 2 3 1 4 5 5"
+  expect passages_played("|: 1 [1,3 2 :| [2. 3 :| [4 |: 4 :|") == "1 2 1 3 1 2 1 4 4"
 }
 
 test "return signs" {
-  expect unfolded("1 2 D.C. 3") == "1 2 1 2 3"
-  expect unfolded("1 Fine 2 D.C. al Fine") == "1 2 1"
-  expect unfolded("1 Segno 2 To Coda 3 D.S. al Coda Coda 4") == "1 2 3 2 4"
-  expect unfolded("1 2 Fine d.c. al fine") == "1 2 1 2"
+  expect passages_played("1 2 D.C. 3") == "1 2 1 2 3"
+  expect passages_played("1 Fine 2 D.C. al Fine") == "1 2 1"
+  expect passages_played("1 Segno 2 To Coda 3 D.S. al Coda Coda 4") == "1 2 3 2 4"
+  expect passages_played("1 2 Fine d.c. al fine") == "1 2 1 2"
 }
 
 test "a return skips the repeats and takes the last endings, unless it says otherwise" {
   minuet = "|: 1 [1 2 :| [2 3 |: 4 :| Fine |: 5 :|"
-  expect unfolded("{minuet} D.C. al Fine") == "1 2 1 3 4 4 5 5 1 3 4"
-  expect unfolded("{minuet} D.C. al Fine with repeats") == "1 2 1 3 4 4 5 5 1 2 1 3 4 4"
-  expect unfolded("1 :| To Coda 2 D.C. al Coda Coda |: 3 :|") == "1 1 2 1 3 3"
+  expect passages_played("{minuet} D.C. al Fine") == "1 2 1 3 4 4 5 5 1 3 4"
+  expect passages_played("{minuet} D.C. al Fine with repeats") == "1 2 1 3 4 4 5 5 1 2 1 3 4 4"
+  expect passages_played("1 :| To Coda 2 D.C. al Coda Coda |: 3 :|") == "1 1 2 1 3 3"
 }
 
 test "a Fine inside a repeat waits for the last pass" {
-  expect unfolded("|: 1 Fine 2 :| D.C. al Fine with repeats") == "1 2 1 2 1 2 1"
-  expect unfolded("|: 1 Segno 2 Fine [1 3 :| [2 4 D.S. al Fine") == "1 2 3 1 2 4 2"
+  expect passages_played("|: 1 Fine 2 :| D.C. al Fine with repeats") == "1 2 1 2 1 2 1"
+  expect passages_played("|: 1 Segno 2 Fine [1 3 :| [2 4 D.S. al Fine") == "1 2 3 1 2 4 2"
 }
 
 test "a scherzo with two trios returns twice" {
-  expect unfolded("1 :| To Coda Fine 2 D.C. al Coda Coda 3 D.C. al Fine") == "1 1 2 1 3 1"
-  expect unfolded("Segno 1 D.S. Segno 2 D.S. 3 D.C.") == "1 1 2 2 3 1 2 3"
+  expect passages_played("1 :| To Coda Fine 2 D.C. al Coda Coda 3 D.C. al Fine") == "1 1 2 1 3 1"
+  expect passages_played("Segno 1 D.S. Segno 2 D.S. 3 D.C.") == "1 1 2 2 3 1 2 3"
 }
 
 test "a made-up part unfolds as its form says" (seed: u64) {
   var rng = random.new(seed)
   for _ in 0..20 {
     music = composer.compose(edit rng)
-    oboe = Unfolded(notation.parse("part Oboe\n{music.notation()}").parts[0])
+    oboe = unfolded_part(music.notation())
     expect oboe.bar_names().map(bar => "{bar}") == music.played().map(bar => music.name(bar))
     expect oboe.length() == music.played().size
   }
