@@ -35,12 +35,12 @@ test "bar numbers neither repeat nor skip" {
   expect music_refusal("1-8a") == "both ends of 1-8a need the same letter"
 }
 
-test "a longer ending doesn't hide a bar that's skipped in another" {
+test "a longer ending doesn't hide a bar that's skipped in another ending" {
   expect music_refusal("1 [1 2a-5a :| [2 2b 4b 6") == "bar 3b is missing before 4b"
   expect music_refusal("1 [1 2a-5a :| [2 2b 3b 6 |: 7 [1 8a :| [2 8b") == "accepted"
 }
 
-test "nor one that's skipped in the bars after the endings" {
+test "a longer ending doesn't hide a bar that's skipped after the endings" {
   expect music_refusal("1 [1 2a-5a :| [2 2b 3 5-8") == "bar 4 is missing before 5-8"
   expect music_refusal("1 [1 2a-5a :| [2 2b 4-8") == "bar 3 is missing before 4-8"
 }
@@ -146,7 +146,7 @@ test "a Fine or a To Coda can't open an ending" {
   expect music_refusal("|: 1 [1 2 :| [2 3 Fine 4 D.C. al Fine") == "accepted"
 }
 
-test "nor can it open a last ending that begins with a repeat" {
+test "a Fine or a To Coda can't open a last ending that begins with a repeat" {
   expect music_refusal("|: 1 [1 2 :| [2 |: Fine 3 :| 4 D.C. al Fine")
     == "Fine needs a bar before it in this ending"
   expect music_refusal("|: 1 [1 2 :| [2 |: To Coda 3 :| 4 D.C. al Coda Coda 5")

@@ -8,19 +8,19 @@ fn passages_played(music: Str) -> Text {
   unfold(oboe).map(at => range_text(oboe.passages[at].first, oboe.passages[at].last)).join(" ")
 }
 
-test "repeats" {
+test "a repeat is played twice, or as often as its sign says" {
   expect passages_played("1-4 rest 5-8") == "1-4 5-8"
   expect passages_played("1 |: 2 3 :| 4") == "1 2 3 2 3 4"
   expect passages_played("1 2 :| |: 3 :|x3") == "1 2 1 2 3 3 3"
 }
 
-test "alternate endings" {
+test "each pass of a repeat takes its own ending" {
   expect passages_played("|: 1-6 [1 7a-8a :| [2 7b-8b 9") == "1-6 7a-8a 1-6 7b-8b 9"
   expect passages_played("1 [1,2 2 3 :| [3 4 |: 5 :|") == "1 2 3 1 2 3 1 4 5 5"
   expect passages_played("|: 1 [1,3 2 :| [2. 3 :| [4 |: 4 :|") == "1 2 1 3 1 2 1 4 4"
 }
 
-test "return signs" {
+test "a return goes back once, and plays on to its end, its Fine or its To Coda" {
   expect passages_played("1 2 D.C. 3") == "1 2 1 2 3"
   expect passages_played("1 Fine 2 D.C. al Fine") == "1 2 1"
   expect passages_played("1 Segno 2 To Coda 3 D.S. al Coda Coda 4") == "1 2 3 2 4"

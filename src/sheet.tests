@@ -13,7 +13,7 @@ fn pencilled(music: Str, cut_lines: Str) -> List<Text> {
   instructions(piece.parts[last], plan.make(orchestra_of(piece), piece.cuts).markings[last])
 }
 
-test "jumps, late starts and early stops" {
+test "cuts in plain bars become jumps, a late start or an early stop" {
   expect pencilled("1-8", "") == ["Nothing to mark."]
   expect pencilled("1-8", "cut 8\ncut 4-5\ncut 1")
     == ["Start at bar 2.", "After bar 3: jump to bar 6.", "After bar 7: stop."]
@@ -22,7 +22,7 @@ test "jumps, late starts and early stops" {
 
 const dance = "1-2 |: 3-8 :| 9-10"
 
-test "cuts inside a repeat" {
+test "a cut inside a repeat is marked for the times that it applies" {
   expect pencilled(dance, "cut 5-6 pass 2") == ["After bar 4, 2nd time only: jump to bar 7."]
   expect pencilled(dance, "cut 5 pass 1\ncut 5 pass 2")
     == ["After bar 4, every time: jump to bar 6."]
@@ -44,7 +44,7 @@ test "times are counted as the player meets them, and not as in the uncut part" 
     == ["Start at bar 3.", "After bar 2, 2nd time only: jump to bar 4."]
 }
 
-test "alternate endings" {
+test "a cut through a first ending sends the player to the second" {
   music = "|: 1-6 [1 7a :| [2 7b 8"
   expect pencilled(music, "cut 7a through 6 pass 2")
     == ["After bar 6: ignore the repeat and jump to bar 7b (ending 2)."]
@@ -54,7 +54,7 @@ test "alternate endings" {
   ]
 }
 
-test "return signs" {
+test "a cut around a D.S. takes it from a later bar, ignores it or jumps back for it" {
   music = "1-2 Segno 3-6 To Coda 7-8 D.S. al Coda Coda 9-10"
   expect pencilled(music, "cut 3-4 pass 2") == ["After bar 8: take the D.S., but from bar 5."]
   expect pencilled(music, "cut 3-6 pass 2")
@@ -78,7 +78,7 @@ test "after a jump back, a :| is marked even where the print leads the right way
   ]
 }
 
-test "so is the bar line before the endings, even if a Fine or a To Coda is due there" {
+test "after a jump back, a Fine or a To Coda that's due before the endings is marked" {
   expect pencilled("|: 1-4 Fine [1 5 :| [2 6 D.C. al Fine", "cut 5")[2..]
     == ["After bar 4, 3rd time only: stop."]
   expect pencilled("|: 1-4 To Coda [1 5 :| [2 6 D.C. al Coda Coda 7", "cut 5")[2..]
@@ -299,7 +299,7 @@ test "following the printed words, every part plays just the bars that weren't c
   for _ in 0..20 { rehearse(edit rng, every_pass_chance: 0.0) }
 }
 
-test "they do so too with cuts on every pass, alone or among others" (seed: u64) {
+test "following the printed words, no part plays a bar that's cut on every pass" (seed: u64) {
   var rng = random.new(seed)
   for _ in 0..20 { rehearse(edit rng, every_pass_chance: 0.7) }
 }
