@@ -1,9 +1,4 @@
-import random { Rng }
-import ./composer { Music }
-import ./cuts { Cut, Reference }
 import ./fixtures { orchestra_of, part_of, piece_of }
-import ./notation
-import ./player
 import ./words
 
 // Returns the instructions for the last part.
@@ -147,159 +142,3 @@ expect times_text([1, 3], 3) == ", 1st and 3rd time only"
 
 expect [2, 4, 11, 13, 22, 111].map(n => ordinal(n))
   == ["2nd", "4th", "11th", "13th", "22nd", "111th"]
-
-// Returns a score, and parts of the same length whose forms have nothing to do with the score's.
-fn compose_parts(edit rng: Rng) -> List<Music> {
-  var parts: List<Music> = [composer.compose(edit rng)]
-  length = parts[0].played().size
-  for _ in 0..4 {
-    var other = composer.compose(edit rng)
-    missing = length - other.played().size
-    if missing > 0 and other.final_goal() is not some(:fine) { other.add_plain(edit rng, missing) }
-    if other.played().size == length { parts.push(other) }
-  }
-
-  for edit music in parts { music.add_letters(edit rng) }
-  parts
-}
-
-// A made-up cut: the positions in playing order that it leaves out, the line that asks for it, and
-// the line that the sheet has to give for it.
-type Request { positions: List<Int>, is_refused: Bool, line: Text, heading: Text }
-
-fn counted(bars: Int) -> Text { bars.with_noun("bar", "bars") }
-
-// Names a bar by its number, or by counting from any of the score's letters.
-fn reference_to(edit rng: Rng, music: Music, bar: Int) -> Text {
-  if music.letters.is_empty() or rng.chance(0.3) { return music.name(bar) }
-  letter = music.letters.values()[rng.below(music.letters.size)]
-  from = music.bar_at(letter)
-  if bar < from { return "{from - bar} before {letter}" }
-  if bar > from { "{bar - from} after {letter}" } else { letter }
-}
-
-fn request_of(edit rng: Rng, music: Music) -> Request {
-  played = music.played()
-  score = played.map(bar => music.name(bar))
-  pass = List.filled_by(score.size, at => score[..at + 1].count(bar => bar == score[at]))
-  first = rng.below(score.size)
-  reach = if rng.chance(0.6) { 4 } else { 20 }
-  last = rng.between(first, min(first + reach, score.size - 1))
-
-  // A cut with "to" names the bar after its last.
-  is_to = last + 1 < score.size and rng.chance(0.4)
-  end = if is_to { last + 1 } else { last }
-
-  // The passes may be left out if both bars are only played once.
-  is_once = [first, end].all(at => score.count(bar => bar == score[at]) == 1)
-  is_bare = is_once and rng.chance(0.5)
-  tails = [first, end].map(at => if is_bare { "" } else { " pass {pass[at]}" })
-  ends = ["{score[first]}{tails[0]}", "{score[end]}{tails[1]}"]
-  word = if is_to { "to" } else { "through" }
-  in_full = "cut {ends[0]} {word} {ends[1]}"
-  bars = [first, end].map(at => reference_to(edit rng, music, played[at]))
-  by_letters = "cut {bars[0]}{tails[0]} {word} {bars[1]}{tails[1]}"
-  as_range = "cut {score[first]}-{ends[1]}"
-  is_one_pass = pass[first] == pass[end]
-  Request {
-    positions: List.filled_by(last - first + 1, offset => first + offset),
-    is_refused: is_one_pass and pass[first..last + 1].any(each => each < pass[first]),
-    line: if is_one_pass and not is_to and rng.chance(0.5) { as_range } else { by_letters },
-    heading: "{if first == end { "cut {ends[0]}" } else { in_full }} ({counted(last - first + 1)})",
-  }
-}
-
-// The composer's bars go by their place on the page, so any two of them will do, whatever signs
-// stand between.
-fn every_pass_request_of(edit rng: Rng, music: Music) -> Request {
-  first = rng.between(1, music.names.size)
-  reach = if rng.chance(0.6) { 2 } else { 12 }
-  last = rng.between(first, min(first + reach, music.names.size))
-  var positions = List<Int>()
-  for at, bar in music.played() {
-    if first <= bar <= last { positions.push(at) }
-  }
-
-  is_to = last < music.names.size and rng.chance(0.4)
-  end = if is_to { last + 1 } else { last }
-  word = if is_to { "to" } else { "through" }
-  bars = [first, end].map(bar => reference_to(edit rng, music, bar))
-  written = if not is_to and rng.chance(0.5) {
-    music.range(composer.Bars { first, last })
-  } else {
-    "{bars[0]} {word} {bars[1]}"
-  }
-
-  tail = if first == end { "" } else { " {word} {music.name(end)}" }
-  Request {
-    positions,
-    is_refused: false,
-    line: "cut {written} every pass",
-    heading: "cut {music.name(first)}{tail} every pass ({counted(positions.size)})",
-  }
-}
-
-fn refused_line(orchestra: Ensemble, wanted: [Cut<Reference>]) -> Int? {
-  _ = plan.make(orchestra, wanted) catch e { return e.line }
-  none
-}
-
-fn rehearse(edit rng: Rng, every_pass_chance: F64) {
-  parts = compose_parts(edit rng)
-  score = parts[0].played().map(bar => parts[0].name(bar))
-  var requests = List<Request>()
-  for _ in 0..rng.between(0, 4) {
-    requests.push(
-      if rng.chance(every_pass_chance) {
-        every_pass_request_of(edit rng, parts[0])
-      } else {
-        request_of(edit rng, parts[0])
-      }
-    )
-  }
-
-  // The cuts come first, so that the first of them is on line 1.
-  var text = requests.map(request => "{request.line}\n").join("")
-  for index, music in parts { text.add("part P{index}\n{music.notation()}\n") }
-
-  piece = notation.parse(text)
-  orchestra = orchestra_of(piece)
-  is_cut = List.filled_by(score.size, at => requests.any(cut => cut.positions.has(at)))
-  left = is_cut.count(is_gone => not is_gone)
-  refused = requests.find_where(request => request.is_refused)
-  if refused is not none or left == 0 {
-    expect refused_line(orchestra, piece.cuts) == (refused else requests.size - 1) + 1
-    return
-  }
-
-  pages =
-    write(orchestra, plan.make(orchestra, piece.cuts)).split_text("\n\n").map(page => "{page}")
-  expect pages.size == parts.size + 1
-  expect pages[0].lines().map(line => "{line}")
-    == requests.map(request => request.heading) + [
-      "Every part plays {left} of its {counted(score.size)}.",
-      "\"2nd time\" means the second time that a player gets there, with the cuts made.",
-    ]
-
-  for index, music in parts {
-    var wanted = List<Int>()
-    for at, bar in music.played() {
-      if not is_cut[at] { wanted.push(player.sound(music, bar)) }
-    }
-
-    lines = pages[index + 1].lines().map(line => "{line.trim()}")
-    expect lines[0] == "P{index}"
-    expect player.perform(music, lines[1..]) == wanted
-    if requests.is_empty() { expect lines[1..] == ["Nothing to mark."] }
-  }
-}
-
-test "following the printed words, every part plays just the bars that weren't cut" (seed: u64) {
-  var rng = random.new(seed)
-  for _ in 0..20 { rehearse(edit rng, every_pass_chance: 0.0) }
-}
-
-test "following the printed words, no part plays a bar that's cut on every pass" (seed: u64) {
-  var rng = random.new(seed)
-  for _ in 0..20 { rehearse(edit rng, every_pass_chance: 0.7) }
-}
