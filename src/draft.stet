@@ -1,6 +1,7 @@
 // Puts a part together from its bars and signs, and refuses those that don't make sense.
 
-import ./part { BarName, Part, Pass, Passage, Repeat, Return, ReturnKind, Until, range_text }
+import ./numbering { Numbering }
+import ./part { BarName, Part, Pass, Passage, Repeat, Return, ReturnKind, Until }
 import ./words { Mistake }
 
 pub type Symbol =
@@ -44,8 +45,8 @@ pub type Draft {
   fine: Landmark? = none,
   to_coda: Landmark? = none,
   has_return: Bool = false,
-  goal: Goal = :plain,                   // of the previous symbol, if that was a return sign
-  highest: Map<Char?, u32> = Map(),      // the highest bar number so far with each letter
+  goal: Goal = :plain,  // of the previous symbol, if that was a return sign
+  numbering: Numbering = Numbering(),
   rehearsal_letters: Set<Text> = Set(),  // those that are on a bar
   waiting: WaitingLetter? = none,
 }
@@ -60,12 +61,7 @@ pub type Draft {
     }
   }
   claim @has_return or every passage in @passages { passage.return_sign is none }
-  claim every passage in @passages {
-    @highest.get(passage.first.letter) is some(number) and passage.last.number <= number
-  }
-  claim every _, number in @highest {
-    any passage in @passages { passage.last.number == number }
-  }
+  claim @numbering.is_of(@passages)
   claim every passage in @passages {
     if passage.rehearsal_letter is some(letter) { @rehearsal_letters.has(letter) }
   }
@@ -178,18 +174,9 @@ fn Draft.mistake_at(self, line: Int, message: Str) -> Mistake {
 }
 
 fn Draft.add_bars(edit self, first: BarName, last: BarName, is_rest: Bool) {
-  range = range_text(first, last)
-  if first.letter != last.letter { fail @mistake("both ends of {range} need the same letter") }
-  if first.number > last.number { fail @mistake("{range} runs backwards") }
+  if @numbering.refusal(first, last) is some(reason) { fail @mistake(reason) }
 
-  if @highest.get(first.letter) is some(number) and first.number <= number {
-    earlier = BarName { number, letter: first.letter }
-    fail @mistake("bar {first} can't come after bar {earlier}")
-  }
-
-  if @skipped_before(first) is some(bar) { fail @mistake("bar {bar} is missing before {range}") }
-
-  @highest[first.letter] = last.number
+  @numbering.add(last)
   rehearsal_letter: Text? = @waiting.take()?.letter
   if rehearsal_letter is some(letter) { @rehearsal_letters.add(letter) }
   @passages.push(Passage { first, last, is_rest, rehearsal_letter })
@@ -202,26 +189,6 @@ fn Draft.add_letter(edit self, letter: Str) {
   }
 
   @waiting = WaitingLetter { letter, line: @line }
-}
-
-// A bar's number may only leap ahead to go on from a longer ending. Nothing shows where a last
-// ending stops, so that has to be straight after a bar with a letter, and not within its run.
-fn Draft.skipped_before(self, bar: BarName) -> BarName? {
-  before = (try @passages.last()).last
-  if Int(bar.number) <= Int(before.number) + 1 { return none }
-
-  highest = @highest.values().max() else panic("each passage has added its letter")
-  if bar.letter is some(letter) and before.letter == letter {
-    BarName { ..before, number: before.number + 1 }
-  } else if bar.number <= highest {
-    BarName { number: before.number + 1 }
-  } else if bar.number - 1 > highest {
-    BarName { number: highest + 1 }
-  } else if before.letter is none {
-    BarName { number: before.number + 1 }
-  } else {
-    none
-  }
 }
 
 fn Draft.missing_ending(self) -> Mistake {

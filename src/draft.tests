@@ -3,7 +3,7 @@
 
 import random
 import ./composer
-import ./fixtures { music_refusal, part_of }
+import ./fixtures { part_of }
 import ./notation
 import ./reading
 
@@ -146,26 +146,6 @@ test "wherever a Segno, a Fine or a To Coda stands among other signs, it's refus
           expect_refused_or_obeyed(symbols[..at] + [sign] + symbols[at..])
         }
       }
-    }
-  }
-}
-
-test "a bar that's left out in or after a last ending is missed, however they're numbered" {
-  first_ending_to = each(2..=6)
-  letters_to = each(1..=7)
-  names = List.filled_by(7, at => if at + 2 <= letters_to { "{at + 2}b" } else { "{at + 2}" })
-  opening = "1 [1 2a-{first_ending_to}a :| [2"
-  expect music_refusal("{opening} {names.join(" ")}") == "accepted"
-
-  for at in 1..names.size - 1 {
-    number = at + 2
-    found = music_refusal("{opening} {(names[..at] + names[at + 1..]).join(" ")}")
-
-    // Straight after the last lettered bar, the numbers may go on from the longer ending.
-    if number == first_ending_to and number - 1 <= letters_to <= number {
-      expect found == "accepted"
-    } else {
-      expect found.starts_with("bar {number}")
     }
   }
 }

@@ -27,32 +27,6 @@ test "a name is the same however its accents were typed" {
   expect file_refusal("part Lesn\u{ed} roh\n1\npart Lesni roh\n1") == "accepted"
 }
 
-test "bar numbers neither repeat nor skip" {
-  expect music_refusal("1-14 15a-16a 15b 17") == "accepted"
-  expect music_refusal("1-8 8-12") == "bar 8 can't come after bar 8"
-  expect music_refusal("1-8 10-12") == "bar 9 is missing before 10-12"
-  expect music_refusal("8-1") == "8-1 runs backwards"
-  expect music_refusal("1-8a") == "both ends of 1-8a need the same letter"
-}
-
-test "a longer ending doesn't hide a bar that's skipped in another ending" {
-  expect music_refusal("1 [1 2a-5a :| [2 2b 4b 6") == "bar 3b is missing before 4b"
-  expect music_refusal("1 [1 2a-5a :| [2 2b 3b 6 |: 7 [1 8a :| [2 8b") == "accepted"
-}
-
-test "a longer ending doesn't hide a bar that's skipped after the endings" {
-  expect music_refusal("1 [1 2a-5a :| [2 2b 3 5-8") == "bar 4 is missing before 5-8"
-  expect music_refusal("1 [1 2a-5a :| [2 2b 4-8") == "bar 3 is missing before 4-8"
-}
-
-test "the numbers can't leap after a bar without a letter" {
-  opening = "|: 1-6 [1 7a-10a :| [2"
-  expect music_refusal("{opening} 7b 11-16") == "accepted"
-  expect music_refusal("{opening} 7b 8-9 11-16") == "bar 10 is missing before 11-16"
-  expect music_refusal("{opening} 7b |: 8-9 :| 11-16") == "bar 10 is missing before 11-16"
-  expect music_refusal("{opening} 7 11-16") == "bar 8 is missing before 11-16"
-}
-
 test "a bar's letter may be in upper case" {
   expect music_refusal("1-14 [1 15A-16A :| [2 15B 17") == "accepted"
   expect music_refusal("1-14 15a 15A") == "bar 15a can't come after bar 15a"
