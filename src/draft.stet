@@ -1,5 +1,6 @@
 // Puts a part together from its bars and signs, and refuses those that don't make sense.
 
+import ./letters { Letters }
 import ./numbering { Numbering }
 import ./part { BarName, Part, Pass, Passage, Repeat, Return, ReturnKind, Until }
 import ./words { Mistake }
@@ -24,9 +25,6 @@ type Landmark { label: Text, passage: Size, line: Int, is_used: Bool = false }
 // An alternate ending: the passes that take it, and its first passage.
 type Ending { passes: List<Pass>, start: Size, line: Int }
 
-// A rehearsal letter whose bar is still to come.
-type WaitingLetter { letter: Text, line: Int }
-
 // How far we are through a repeat. The last ending has no :|, so only the symbol after an ending's
 // bars shows whether it was the last.
 type Stage =
@@ -47,8 +45,7 @@ pub type Draft {
   has_return: Bool = false,
   goal: Goal = :plain,  // of the previous symbol, if that was a return sign
   numbering: Numbering = Numbering(),
-  rehearsal_letters: Set<Text> = Set(),  // those that are on a bar
-  waiting: WaitingLetter? = none,
+  letters: Letters = Letters(),
 }
   claim part.is_sound(@passages, @repeats)
   claim is_sound_stage(@stage, @passages, @repeats)
@@ -62,10 +59,7 @@ pub type Draft {
   }
   claim @has_return or every passage in @passages { passage.return_sign is none }
   claim @numbering.is_of(@passages)
-  claim every passage in @passages {
-    if passage.rehearsal_letter is some(letter) { @rehearsal_letters.has(letter) }
-  }
-  claim if @waiting is some(next) { not @rehearsal_letters.has(next.letter) }
+  claim @letters.are_of(@passages)
 
 // The open repeat comes after the finished ones, and its endings come in order after its body.
 spec fn is_sound_stage(stage: Stage, passages: [Passage], repeats: [Repeat]) -> Bool {
@@ -147,7 +141,7 @@ fn Draft.require_may_follow(self, symbol: Symbol) {
 }
 
 pub fn Draft.finish(take self) -> Part {
-  if @waiting is some(last) {
+  if @letters.waiting is some(last) {
     fail @mistake_at(last.line, "{last.letter} has no bar after it")
   }
 
@@ -177,18 +171,13 @@ fn Draft.add_bars(edit self, first: BarName, last: BarName, is_rest: Bool) {
   if @numbering.refusal(first, last) is some(reason) { fail @mistake(reason) }
 
   @numbering.add(last)
-  rehearsal_letter: Text? = @waiting.take()?.letter
-  if rehearsal_letter is some(letter) { @rehearsal_letters.add(letter) }
-  @passages.push(Passage { first, last, is_rest, rehearsal_letter })
+  @passages.push(Passage { first, last, is_rest, rehearsal_letter: @letters.place() })
 }
 
 fn Draft.add_letter(edit self, letter: Str) {
-  if @rehearsal_letters.has(letter) { fail @mistake("{letter} is already on an earlier bar") }
-  if @waiting is some(other) {
-    fail @mistake("{letter} would be on the same bar as {other.letter}")
-  }
+  if @letters.refusal(letter) is some(reason) { fail @mistake(reason) }
 
-  @waiting = WaitingLetter { letter, line: @line }
+  @letters.add(letter, @line)
 }
 
 fn Draft.missing_ending(self) -> Mistake {
