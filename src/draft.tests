@@ -1,11 +1,90 @@
-// Misplaces the signs of made-up parts. Each result has to be refused, or else be played just as
-// its words say, with no sign overlooked.
-
 import random
 import ./composer
-import ./fixtures { part_of }
+import ./fixtures { file_refusal, music_refusal, part_of }
 import ./notation
 import ./reading
+
+test "a repeat that doesn't make sense is refused" {
+  expect music_refusal("1 |: 2") == "the |: at bar 2 has no :|"
+  expect music_refusal("|: 1 |: 2 :| :|") == "the |: at bar 1 has no :|"
+  expect music_refusal("|: 1 :| 2 :|") == "this repeat needs a |:"
+  expect music_refusal(each(":|", "1 |: :|", "1 |:", "|: [1 1"))
+    == "a repeat needs at least one bar"
+  expect music_refusal("1 :|x1") == "a repeat is played at least twice"
+  expect music_refusal("1 :|xx") == "2: \"x\" isn't a number of passes"
+  expect music_refusal("1 :|x0") == "2: passes are counted from 1 to 65535, so 0 is out of range"
+}
+
+test "endings that don't make sense are refused" {
+  expect music_refusal(each("1 [1 2 :| 3", "1 [1 2 :|"))
+    == "the :| of an ending has to be followed by the next ending, such as [2"
+  expect music_refusal(each("1 [1 :| [2 2", "1 [1 2 :| [2")) == "an ending needs at least one bar"
+  expect music_refusal("1 [1 2 [2 3") == "expected |: or :| before this ending"
+  expect music_refusal("1 [1 2") == "the endings at bar 2 need a :| and a second ending"
+  expect music_refusal("1 [1 2 :|x3") == "the endings give the number of passes, so write :| alone"
+  expect music_refusal(each("1 [1 2 :| [3 3", "1 [1,1 2 :| [2 3"))
+    == "the endings at bar 2 have to name each pass once, counting from 1"
+  expect music_refusal(each("1 [2 2 :| [1 3", "1 [1 2 :| [2,3 3"))
+    == "the last of the endings at bar 2 has to be for the last pass alone"
+}
+
+test "a mistake that only shows later is still reported on its sign's line" {
+  expect file_refusal("part A\n1 |: 2\n3\n4") == "2: A: the |: at bar 2 has no :|"
+  expect file_refusal("part A\n1 [1 2\n3\n4")
+    == "2: A: the endings at bar 2 need a :| and a second ending"
+  expect file_refusal("part A\n1 [1 2 :| [3 3\n4\n|: 5 :|")
+    == "2: A: the endings at bar 2 have to name each pass once, counting from 1"
+  expect file_refusal("part A\n1 [2 2 :|\n[1 3\n4")
+    == "3: A: the last of the endings at bar 2 has to be for the last pass alone"
+  expect file_refusal("part A\n1 [1 2 Fine\n3\n4 :| [2 5")
+    == "2: A: Fine can't be in an ending that's followed by :|"
+}
+
+test "a return needs the signs that it refers to" {
+  expect music_refusal("D.C. 1") == "D.C. needs a bar before it"
+  expect music_refusal("Fine 1") == "Fine needs a bar before it"
+  expect music_refusal(each("1 D.S.", "1 Segno D.S.")) == "D.S. needs a Segno at an earlier bar"
+  expect music_refusal("1 Fine Segno 2 D.S. al Fine")
+    == "there is no Fine in the bars that this D.S. plays again"
+  expect music_refusal("1 D.C. al Coda Coda 2")
+    == "there is no To Coda in the bars that this D.C. plays again"
+  expect music_refusal(each("1 Coda 2", "1 To Coda D.C. al Coda 2", "1 To Coda D.C. al Coda"))
+    == "\"al Coda\" and \"Coda\" go together, as in \"D.S. al Coda Coda 41-48\""
+  expect music_refusal("1 To Coda 2 D.C. al Coda Coda") == "the Coda has no bars"
+}
+
+test "a sign that would never be obeyed is refused" {
+  expect file_refusal("part A\n1 Fine\n2 D.C.") == "2: A: no D.C. or D.S. refers to this Fine"
+  expect music_refusal("Segno 1 Segno 2 D.S.") == "no D.C. or D.S. refers to this Segno"
+  expect music_refusal("1 Fine 2 D.C. al Fine 3")
+    == "nothing can follow \"al Fine\", as it would never be played"
+  expect music_refusal("1 [1 2 Fine :| [2 3") == "Fine can't be in an ending that's followed by :|"
+  expect music_refusal("|: 1 D.C. 2 :|") == "D.C. can't be between |: and :|"
+  expect music_refusal("1 [1 2 D.C. :| [2 3") == "D.C. can't be in a repeat's first ending"
+  expect music_refusal("1 D.C. 2 :|") == "this repeat needs a |:"
+  expect music_refusal("1 D.C. D.C.") == "this bar already has a D.C. or D.S."
+}
+
+// After "[2" it would belong to the last bar of the first ending, which the return never plays.
+test "a Fine or a To Coda can't open an ending" {
+  expect music_refusal(
+    each("|: 1 [1 2 :| [2 Fine 3 4 D.C. al Fine", "|: 1 [1 Fine 2 :| [2 3 4 D.C. al Fine")
+  ) == "Fine needs a bar before it in this ending"
+  expect music_refusal("|: 1 [1 2 :| [2 To Coda 3 4 D.C. al Coda Coda 5")
+    == "To Coda needs a bar before it in this ending"
+  expect music_refusal("|: 1 [1 2 :| [2 3 Fine 4 D.C. al Fine") == "accepted"
+}
+
+test "a Fine or a To Coda can't open a last ending that begins with a repeat" {
+  expect music_refusal("|: 1 [1 2 :| [2 |: Fine 3 :| 4 D.C. al Fine")
+    == "Fine needs a bar before it in this ending"
+  expect music_refusal("|: 1 [1 2 :| [2 |: To Coda 3 :| 4 D.C. al Coda Coda 5")
+    == "To Coda needs a bar before it in this ending"
+  expect music_refusal("|: 1 [1 2 :| [2 |: 3 Fine :| 4 D.C. al Fine") == "accepted"
+}
+
+// The tests below misplace the signs of made-up parts. Each result has to be refused, or else be
+// played just as its words say, with no sign overlooked.
 
 // Splits a part's notation into its bars and signs.
 fn symbols_of(music: Str) -> List<Text> {
