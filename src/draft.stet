@@ -19,7 +19,14 @@ pub type Symbol =
   | coda
   | return_sign(kind: ReturnKind, goal: Goal, with_repeats: Bool)
 
-pub type Goal = plain | al_fine | al_coda
+// What has to come next. Only a return sign narrows that.
+pub type Expected = any_symbol | coda | end_of_part
+
+pub table Goal | next: Expected {
+  plain        | :any_symbol
+  al_fine      | :end_of_part
+  al_coda      | :coda
+}
 
 pub type Draft {
   name: Text,
@@ -31,7 +38,7 @@ pub type Draft {
   fine: Landmark? = none,
   to_coda: Landmark? = none,
   has_return: Bool = false,
-  goal: Goal = :plain,  // of the previous symbol, if that was a return sign
+  expected: Expected = :any_symbol,
   numbering: Numbering = Numbering(),
   letters: Letters = Letters(),
 }
@@ -66,18 +73,18 @@ pub fn Draft.add(edit self, symbol: Symbol, line: Int) {
     :segno => @segno = @replacement(@segno, "Segno", @passages.size)
     :fine => @fine = @exit_sign(@fine, "Fine")
     :to_coda => @to_coda = @exit_sign(@to_coda, "To Coda")
-    :coda => @goal = :plain
+    :coda => @start_coda()
     :return_sign(kind, goal, with_repeats) => @add_return(kind, goal, with_repeats)
   }
 }
 
 fn Draft.require_may_follow(self, symbol: Symbol) {
   if @stage is :between_endings(_, _) and symbol is not :ending(_) { fail @missing_ending() }
-  if @goal is :al_fine {
-    fail @mistake("nothing can follow \"al Fine\", as it would never be played")
+  match @expected {
+    :any_symbol => if symbol is :coda { fail @misplaced_coda() }
+    :coda => if symbol is not :coda { fail @misplaced_coda() }
+    :end_of_part => fail @mistake("nothing can follow \"al Fine\", as it would never be played")
   }
-
-  if (@goal is :al_coda) != (symbol is :coda) { fail @misplaced_coda() }
 }
 
 fn Draft.add_bars(edit self, first: BarName, last: BarName, is_rest: Bool) {
@@ -105,7 +112,7 @@ pub fn Draft.finish(take self) -> Part {
   }
 
   if @passages[@passages.size - 1].return_sign?.until is some(:to_coda(_)) {
-    fail if @goal is :al_coda { @misplaced_coda() } else { @mistake("the Coda has no bars") }
+    fail if @expected is :coda { @misplaced_coda() } else { @mistake("the Coda has no bars") }
   }
 
   for landmark in [@segno, @fine, @to_coda] { @require_used(landmark) }

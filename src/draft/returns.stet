@@ -32,8 +32,11 @@ fn Draft.add_return(edit self, kind: ReturnKind, goal: Goal, with_repeats: Bool)
 
   @passages[at].return_sign = Return { kind, to, until, with_repeats }
   @has_return = true
-  @goal = goal
+  @expected = goal.next
 }
+
+// A coda begins right after its return sign, so the word itself only has to be there.
+fn Draft.start_coda(edit self) { @expected = :any_symbol }
 
 // Marks a landmark as used and returns its passage, provided that it's from `first` to `last`.
 fn use_landmark(edit landmark: Landmark?, first: Size, last: Size) -> Size? {
