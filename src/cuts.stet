@@ -3,7 +3,7 @@
 import ./page { Cue, Page }
 import ./part { Bar, BarName, Part, Pass, is_bar_called, is_named }
 import ./passes
-import ./words { Mistake }
+import ./source { Mistake }
 
 // How the conductor names a bar of the score.
 pub type Reference = number(BarName) | cue(Cue)

@@ -5,7 +5,7 @@ part draft/repeats, draft/returns, specs/draft
 import ./letters { Letters }
 import ./numbering { Numbering }
 import ./part { BarName, Part, Pass, Passage, Repeat, Return, ReturnKind, Until }
-import ./words { Mistake }
+import ./source { Mistake }
 
 pub type Symbol =
   | bars(first: BarName, last: BarName, is_rest: Bool)

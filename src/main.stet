@@ -8,7 +8,7 @@ import ./notation
 import ./part { Part }
 import ./plan
 import ./sheet
-import ./words { Mistake }
+import ./source { Mistake }
 
 // Turns a conductor's cuts into markings for each orchestral part.
 type Command =
@@ -24,45 +24,21 @@ fn unfold_all(take parts: List<Part>) -> List<Unfolded> {
   unfolded
 }
 
-fn print_marks(text: Str) {
-  piece = notation.parse(text)
+fn print_marks(contents: [u8]) {
+  piece = notation.parse(contents)
   orchestra = Ensemble(unfold_all(piece.parts))
   io.write_stdout(sheet.write(orchestra, plan.make(orchestra, piece.cuts)))
 }
 
-fn print_order(text: Str) {
-  parts = unfold_all(notation.parse(text).parts)
+fn print_order(contents: [u8]) {
+  parts = unfold_all(notation.parse(contents).parts)
 
   // The listing comes first, since it's how the librarian finds where the parts differ.
   io.write_stdout(parts.map(part => listing.playing_order(part)).join("\n"))
   _ = Ensemble(parts)
 }
 
-// CR LF comes first, so that it counts as one.
-const other_line_ends: List<Text> = [
-  "\r\n",
-  "\r",
-  "\u{b}",
-  "\u{c}",
-  "\u{85}",
-  "\u{2028}",
-  "\u{2029}",
-]
-
-// Returns the file with an LF for each line end. That's done to its bytes, so that a line that
-// isn't UTF-8 is numbered like any other.
-fn read(file: cli.FileOrDash) -> Text {
-  var contents = io.reader_or_stdin(file.path()).read_all()
-  for line_end in other_line_ends { contents = contents.replace(line_end, "\n") }
-
-  var text = ""
-  for index, line in contents.split('\n').list() {
-    text.add(line.utf8() else fail Mistake { line: index + 1, message: "this line isn't UTF-8" })
-    text.push('\n')
-  }
-
-  text
-}
+fn read(file: cli.FileOrDash) -> List<u8> { io.reader_or_stdin(file.path()).read_all() }
 
 fn run(command: Command) {
   match command {

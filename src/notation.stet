@@ -4,16 +4,17 @@ import unicode
 import ./cuts { Cut, Place, Reach, Reference }
 import ./draft { Draft, Goal, Symbol }
 import ./part { Part, Pass, ReturnKind }
-import ./words { Mistake, Words }
+import ./source { Mistake, Source }
+import ./words { Words }
 
 // The first part is the conductor's score.
 pub data Piece { parts: List<Part>, cuts: List<Cut<Reference>> } where parts.size > 0
 
-// Lines end with LF here, as main has replaced the other kinds.
-pub fn parse(text: Str) -> Piece {
+pub fn parse(contents: [u8]) -> Piece {
+  file = Source(contents)
   var parts = List<Part>(), names = Set<Text>(), open: Draft? = none
   var cuts = List<Cut<Reference>>()
-  for index, line in text.trim_prefix("\u{feff}").lines() {
+  for index, line in file.lines() {
     var words = Words(index + 1, line)
     if words.eat("part") {
       if open.take() is some(done) { parts.push(done.finish()) }

@@ -7,7 +7,7 @@ import ./page { Page }
 import ./part { Bar, BarName, Part }
 import ./passes
 import ./route { Visit }
-import ./words { Mistake }
+import ./source { Mistake }
 
 pub data Plan {
   cuts: List<Cut>,           // by bar numbers

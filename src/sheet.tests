@@ -1,5 +1,5 @@
 import ./fixtures { orchestra_of, part_of, piece_of }
-import ./words
+import ./source
 
 // Returns the instructions for the last part.
 fn pencilled(music: Str, cut_lines: Str) -> List<Text> {
@@ -12,7 +12,7 @@ test "cuts in plain bars become jumps, a late start or an early stop" {
   expect pencilled("1-8", "") == ["Nothing to mark."]
   expect pencilled("1-8", "cut 8\ncut 4-5\ncut 1")
     == ["Start at bar 2.", "After bar 3: jump to bar 6.", "After bar 7: stop."]
-  expect pencilled("1-8", "cut 1-8") fails words.Mistake { line: 3, .. }
+  expect pencilled("1-8", "cut 1-8") fails source.Mistake { line: 3, .. }
 }
 
 const dance = "1-2 |: 3-8 :| 9-10"

@@ -1,18 +1,15 @@
 // Reads the words on one line of the notation.
 
-import unicode
 import ./page { Cue }
 import ./part { BarName, Pass }
-
-// Something in the librarian's file that has to be corrected.
-pub data Mistake { line: Int, message: Text }
+import ./source { Mistake }
 
 pub type Words { pub readonly line: Int, all: List<Text>, at: Size }
 
 // A word that begins with # starts a comment, so the # in "Horn in F#" doesn't.
 pub fn Words.new(line: Int, text: Str) -> Words {
   var all = List<Text>()
-  for word in unicode.words(text) {
+  for word in source.words_in(text) {
     if word.starts_with("#") { break }
     all.push(word)
   }
@@ -79,7 +76,7 @@ pub fn Words.eat_cue(edit self) -> Cue? {
 
 // Whether the rest of the line has both a dash and a rehearsal letter.
 pub fn Words.has_dash_and_letter(self) -> Bool {
-  plain = @remainder().replace("–", "-")
+  plain = source.with_plain_dashes(@remainder())
   plain.contains("-") and plain.replace("-", " ").words().any(is_rehearsal_letter)
 }
 
@@ -88,7 +85,7 @@ pub fn Words.remainder(self) -> Text { @all[@at..].join(" ") }
 // Reads a bar such as 9 or 15a, or a range such as 9-16, and returns its first and last bars.
 pub fn Words.range(edit self) -> (BarName, BarName) {
   word = @next("a bar number")
-  plain = word.lower_ascii().replace("–", "-")
+  plain = source.with_plain_dashes(word.lower_ascii())
   (first, last) = plain.cut('-')
   (@bar_name(first, word), @bar_name(last else first, word))
 }

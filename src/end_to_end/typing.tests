@@ -2,7 +2,7 @@
 
 import random
 import server/scenarios
-import ../main { run_on_file, run_pencil, sheet_for }
+import ../main { refusal_for, run_on_file, run_pencil, sheet_for }
 import ../typist
 
 with scenarios
@@ -34,6 +34,16 @@ test "a no-break space is an ordinary one, even in a part's name" {
       After bar 2, 2nd time only: jump to bar 4.
 
     """
+}
+
+test "a byte order mark is skipped at the start of a file, even if it's doubled" {
+  input = "part Score\n1-8\ncut 3"
+  expect sheet_for("\u{feff}".repeat(each(1, 2)) + input) == sheet_for(input)
+}
+
+test "an en dash is kept in a part's name, and in a word that a refusal quotes" {
+  expect sheet_for("part Horn I–II\n1–8").contains("\nHorn I–II\n")
+  expect refusal_for("part Horn\n1–x") == "pencil: line 2: can't read \"1–x\"\n"
 }
 
 // In UTF-8, "Å" and "ą" end with the same byte as U+0085.
