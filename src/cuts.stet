@@ -57,44 +57,42 @@ fn takes_out_nothing(cut: Cut) -> Mistake {
 }
 
 // Whether a reference is to the bar of the score that has this number.
-spec fn refers_to(reference: Reference, score: Part, name: BarName) -> Bool {
+spec fn refers_to(reference: Reference, part: Part, name: BarName) -> Bool {
   match reference {
     :number(number) => number == name
-    :cue(cue) => any bar: Bar {
-      page.leads_to(cue, score, bar) and is_named(score, bar, name)
-    }
+    :cue(cue) => any bar: Bar { page.leads_to(cue, part, bar) and is_named(part, bar, name) }
   }
 }
 
 // Whether a cut is the one that was written, with a number for each bar.
-pub spec fn is_by_numbers(written: Cut<Reference>, score: Part, cut: Cut) -> Bool {
-  refers_to(written.from.bar, score, cut.from.bar)
-    and refers_to(written.end.bar, score, cut.end.bar)
+pub spec fn is_by_numbers(written: Cut<Reference>, part: Part, cut: Cut) -> Bool {
+  refers_to(written.from.bar, part, cut.from.bar)
+    and refers_to(written.end.bar, part, cut.end.bar)
     and (cut.from.pass, cut.end.pass) == (written.from.pass, written.end.pass)
     and (cut.line, cut.reach) == (written.line, written.reach)
     and cut.is_every_pass == written.is_every_pass
 }
 
-pub fn by_numbers(written: Cut<Reference>, score: Page) -> Cut {
-  claim if succeeds { is_by_numbers(written, score.part, result) }
+pub fn by_numbers(written: Cut<Reference>, page: Page) -> Cut {
+  claim if succeeds { is_by_numbers(written, page.part, result) }
   claim every cut: Cut {
-    if is_by_numbers(written, score.part, cut) { succeeds and result == cut }
+    if is_by_numbers(written, page.part, cut) { succeeds and result == cut }
   }
 
   Cut { line, from, reach, end, is_every_pass } = written
   Cut {
     line,
-    from: Place { bar: number_of(from.bar, score, line), pass: from.pass },
+    from: Place { bar: number_of(from.bar, page, line), pass: from.pass },
     reach,
-    end: Place { bar: number_of(end.bar, score, line), pass: end.pass },
+    end: Place { bar: number_of(end.bar, page, line), pass: end.pass },
     is_every_pass,
   }
 }
 
-fn number_of(reference: Reference, score: Page, line: Int) -> BarName {
+fn number_of(reference: Reference, page: Page, line: Int) -> BarName {
   match reference {
     :number(name) => name
-    :cue(cue) => score.part.bar_name(score.count_out(cue)) catch miss {
+    :cue(cue) => page.part.bar_name(page.count_out(cue)) catch miss {
       message = match miss {
         :no_letter => "the score has no letter {cue.letter}"
         :off_start => "{cue} runs off the start of the score"
@@ -209,27 +207,27 @@ fn Timeline.spills_over(self, cut: Cut, at: Size) -> Mistake {
 }
 
 // Whether an extent is what a cut means, in a score that plays these bars.
-pub spec fn means(cut: Cut, score: Part, bars: [BarName], extent: Extent) -> Bool {
+pub spec fn means(cut: Cut, part: Part, bars: [BarName], extent: Extent) -> Bool {
   match extent {
     :played(span) => not cut.is_every_pass and is_sensible(cut, bars, span)
     :printed(from, reach, end) => cut.is_every_pass
-      and is_bar_called(score, from, cut.from.bar)
-      and is_bar_called(score, end, cut.end.bar)
+      and is_bar_called(part, from, cut.from.bar)
+      and is_bar_called(part, end, cut.end.bar)
       and reach == cut.reach
       and (from < end or (from == end and reach is :through))
   }
 }
 
-pub fn extent_of(cut: Cut, score: Part, timeline: Timeline) -> Extent {
-  claim if succeeds { means(cut, score, timeline.bars, result) }
+pub fn extent_of(cut: Cut, part: Part, timeline: Timeline) -> Extent {
+  claim if succeeds { means(cut, part, timeline.bars, result) }
   claim every extent: Extent {
-    if means(cut, score, timeline.bars, extent) { succeeds and result == extent }
+    if means(cut, part, timeline.bars, extent) { succeeds and result == extent }
   }
 
   if not cut.is_every_pass { return :played(timeline.locate(cut)) }
 
-  from = score.bar_called(cut.from.bar) else fail cut.no_such_bar(cut.from.bar)
-  end = score.bar_called(cut.end.bar) else fail cut.no_such_bar(cut.end.bar)
+  from = part.bar_called(cut.from.bar) else fail cut.no_such_bar(cut.from.bar)
+  end = part.bar_called(cut.end.bar) else fail cut.no_such_bar(cut.end.bar)
   if end < from {
     fail cut.mistake("this cut runs backwards: bar {cut.end} is printed before bar {cut.from}")
   }

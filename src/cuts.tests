@@ -8,7 +8,7 @@ fn after_cuts(music: Str, cut_lines: Str) -> Text {
   piece = piece_of(music, cut_lines)
   orchestra = orchestra_of(piece)
   made = plan.make(orchestra, piece.cuts) catch mistake { return mistake.message }
-  names = orchestra.parts[0].bar_names()
+  names = orchestra.score().bar_names()
   made.kept.map(at => "{names[at]}").join(" ")
 }
 

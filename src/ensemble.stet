@@ -148,8 +148,7 @@ fn compare(unfolded: Unfolded, edit firsts: Map<Text, Length>) -> Mismatch? {
   none
 }
 
-// Parts that all play the same number of bars, and reach their letters together. The first is the
-// conductor's score.
+// Parts that all play the same number of bars, and reach their letters together.
 pub type Ensemble { pub readonly parts: List<Unfolded> } where parts.size > 0
   claim every each in @parts { bars_played(each) == bars_played(@parts[0]) }
   claim letters_agree(@parts)
@@ -174,4 +173,12 @@ pub fn Ensemble.new(take parts: List<Unfolded>) -> Ensemble {
   }
 
   Ensemble { parts }
+}
+
+// The conductor's score is the first part.
+pub fn Ensemble.score(self) -> read Unfolded {
+  // The claims on a plan call this, so it needs one of its own.
+  claim result == @parts[0]
+
+  @parts[0]
 }

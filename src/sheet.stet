@@ -13,12 +13,13 @@ const legend = "\"2nd time\" means the second time that a player gets there, wit
 
 pub fn write(orchestra: Ensemble, made: Plan) -> Text {
   var text = ""
-  score = orchestra.parts[0].bars()
+  score = orchestra.score()
+  bars = score.bars()
   for index, extent in made.extents {
-    text.add("{made.cuts[index]} ({bars_text(extent.size_in(score))})\n")
+    text.add("{made.cuts[index]} ({bars_text(extent.size_in(bars))})\n")
   }
 
-  text.add("Every part plays {made.kept.size} of its {bars_text(orchestra.parts[0].length())}.\n")
+  text.add("Every part plays {made.kept.size} of its {bars_text(score.length())}.\n")
   text.add("{legend}\n")
   for index, each in orchestra.parts {
     text.add("\n{each.part.name}\n")
