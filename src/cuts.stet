@@ -14,15 +14,16 @@ pub data Place<B = BarName> { bar: B, pass: Pass? }
 // A cut goes through its end, or else stops short of it, as that's where the orchestra picks up.
 pub type Reach = through | to
 
-// All that's played from one place to another, or on every pass, all that's printed from the one to
-// the other. It's read as a Cut<Reference>, and then numbered.
-pub data Cut<B = BarName> {
-  line: Int,
-  from: Place<B>,
-  reach: Reach,
-  end: Place<B>,
-  is_every_pass: Bool,
-} where not is_every_pass or (from.pass is none and end.pass is none)
+// A cut takes out all that's played from one place to another, or on every pass, all that's printed
+// from the one to the other. `order` is the word for that, and `suffix` is how its line ends.
+pub table Kind | order: Str | suffix: Str {
+  one_stretch  | "played"   | ""
+  every_pass   | "printed"  | " every pass"
+}
+
+// It's read as a Cut<Reference>, and then numbered.
+pub data Cut<B = BarName> { line: Int, from: Place<B>, reach: Reach, end: Place<B>, kind: Kind }
+  where kind is :one_stretch or (from.pass is none and end.pass is none)
 
 // A cut's first and last positions in playing order, counted from 0.
 pub data Span { first: Size, last: Size }
@@ -39,11 +40,10 @@ pub Place<B: Shown> is Shown {
 
 pub Cut<B: Shown + Equal> is Shown {
   fn text(self) -> Text {
-    when = if @is_every_pass { " every pass" } else { "" }
     if @reach is :through and @from == @end {
-      "cut {@from}{when}"
+      "cut {@from}{@kind.suffix}"
     } else {
-      "cut {@from} {@reach.name} {@end}{when}"
+      "cut {@from} {@reach.name} {@end}{@kind.suffix}"
     }
   }
 }
@@ -52,8 +52,17 @@ fn Cut.mistake(self, message: Str) -> Mistake { Mistake { line: @line, message }
 
 fn Cut.no_such_bar(self, bar: BarName) -> Mistake { @mistake("the score has no bar {bar}") }
 
-fn takes_out_nothing(cut: Cut) -> Mistake {
-  cut.mistake("this cut takes out nothing, as it picks up again at bar {cut.from} itself")
+// `from` and `end` are where the cut's ends were found, in playing order or on the page.
+fn require_forward<T: Ordered>(cut: Cut, from: T, end: T) {
+  if end < from {
+    fail cut.mistake(
+      "this cut runs backwards: bar {cut.end} is {cut.kind.order} before bar {cut.from}"
+    )
+  }
+
+  if cut.reach is :to and end == from {
+    fail cut.mistake("this cut takes out nothing, as it picks up again at bar {cut.from} itself")
+  }
 }
 
 // Whether a reference is to the bar of the score that has this number.
@@ -70,7 +79,7 @@ pub spec fn is_by_numbers(written: Cut<Reference>, part: Part, cut: Cut) -> Bool
     and refers_to(written.end.bar, part, cut.end.bar)
     and (cut.from.pass, cut.end.pass) == (written.from.pass, written.end.pass)
     and (cut.line, cut.reach) == (written.line, written.reach)
-    and cut.is_every_pass == written.is_every_pass
+    and cut.kind == written.kind
 }
 
 pub fn by_numbers(written: Cut<Reference>, page: Page) -> Cut {
@@ -79,13 +88,13 @@ pub fn by_numbers(written: Cut<Reference>, page: Page) -> Cut {
     if is_by_numbers(written, page.part, cut) { succeeds and result == cut }
   }
 
-  Cut { line, from, reach, end, is_every_pass } = written
+  Cut { line, from, reach, end, kind } = written
   Cut {
     line,
     from: Place { bar: number_of(from.bar, page, line), pass: from.pass },
     reach,
     end: Place { bar: number_of(end.bar, page, line), pass: end.pass },
-    is_every_pass,
+    kind,
   }
 }
 
@@ -177,11 +186,7 @@ fn Timeline.locate(self, cut: Cut) -> Span {
 
   first = @position(cut.from, cut)
   end = @position(cut.end, cut)
-  if end < first {
-    fail cut.mistake("this cut runs backwards: bar {cut.end} is played before bar {cut.from}")
-  }
-
-  if cut.reach is :to and end == first { fail takes_out_nothing(cut) }
+  require_forward(cut, first, end)
 
   // After a D.C., a bar's pass 2 can be much later than the conductor had in mind.
   if cut.from.pass is some(pass) and cut.end.pass == pass {
@@ -206,11 +211,18 @@ fn Timeline.spills_over(self, cut: Cut, at: Size) -> Mistake {
   )
 }
 
+fn locate_on_page(cut: Cut, part: Part) -> (Bar, Bar) {
+  from = part.bar_called(cut.from.bar) else fail cut.no_such_bar(cut.from.bar)
+  end = part.bar_called(cut.end.bar) else fail cut.no_such_bar(cut.end.bar)
+  require_forward(cut, from, end)
+  (from, end)
+}
+
 // Whether an extent is what a cut means, in a score that plays these bars.
 pub spec fn means(cut: Cut, part: Part, bars: [BarName], extent: Extent) -> Bool {
   match extent {
-    :played(span) => not cut.is_every_pass and is_sensible(cut, bars, span)
-    :printed(from, reach, end) => cut.is_every_pass
+    :played(span) => cut.kind is :one_stretch and is_sensible(cut, bars, span)
+    :printed(from, reach, end) => cut.kind is :every_pass
       and is_bar_called(part, from, cut.from.bar)
       and is_bar_called(part, end, cut.end.bar)
       and reach == cut.reach
@@ -224,16 +236,13 @@ pub fn extent_of(cut: Cut, part: Part, timeline: Timeline) -> Extent {
     if means(cut, part, timeline.bars, extent) { succeeds and result == extent }
   }
 
-  if not cut.is_every_pass { return :played(timeline.locate(cut)) }
-
-  from = part.bar_called(cut.from.bar) else fail cut.no_such_bar(cut.from.bar)
-  end = part.bar_called(cut.end.bar) else fail cut.no_such_bar(cut.end.bar)
-  if end < from {
-    fail cut.mistake("this cut runs backwards: bar {cut.end} is printed before bar {cut.from}")
+  match cut.kind {
+    :one_stretch => :played(timeline.locate(cut))
+    :every_pass => {
+      (from, end) = locate_on_page(cut, part)
+      :printed(from, cut.reach, end)
+    }
   }
-
-  if cut.reach is :to and end == from { fail takes_out_nothing(cut) }
-  :printed(from, cut.reach, end)
 }
 
 // Whether a cut takes out the bar that the score plays at this position.
@@ -247,14 +256,18 @@ fn Extent.covers(self, at: Size, bar: Bar) -> Bool {
 
 // Returns how many of the score's bars a cut takes out, on all passes together.
 pub fn Extent.size_in(self, bars: [Bar]) -> Int {
-  if self is :played(span) { return span.last - span.first + 1 }
+  match self {
+    // Counting would give the same size, but would go through the whole score for each cut.
+    :played(span) => span.last - span.first + 1
+    :printed(_, _, _) => {
+      var size = 0
+      for at, bar in bars {
+        if @covers(at, bar) { size += 1 }
+      }
 
-  var size = 0
-  for at, bar in bars {
-    if @covers(at, bar) { size += 1 }
+      size
+    }
   }
-
-  size
 }
 
 pub spec fn is_cut(extents: [Extent], at: Int, bar: Bar) -> Bool {

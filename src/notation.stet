@@ -1,7 +1,7 @@
 // Reads the librarian's file. README.md describes the notation.
 
 import unicode
-import ./cuts { Cut, Place, Reach, Reference }
+import ./cuts { Cut, Kind, Place, Reach, Reference }
 import ./draft { Draft, Goal, Symbol }
 import ./part { Part, Pass, ReturnKind }
 import ./source { Mistake, Source }
@@ -102,21 +102,27 @@ fn read_cut(edit words: Words) -> Cut<Reference> {
     end = Place { bar, pass: read_pass(edit words) }
   }
 
-  is_every_pass = words.eat("every pass")
-  if is_every_pass and not words.is_done() {
-    fail words.mistake("\"every pass\" comes once, at the end of the line")
-  }
+  from = Place { bar: first, pass }
+  kind = read_kind(edit words, has_pass: from.pass is not none or end.pass is not none)
+  Cut { line: words.line, from, reach: reach else :through, end, kind }
+}
 
-  if is_every_pass and (pass is not none or end.pass is not none) {
-    fail words.mistake("a cut with \"every pass\" can't have a pass number as well")
-  }
-
-  if not words.is_done() {
+// Reads what's left of a cut's line after its bars, which is nothing or "every pass".
+fn read_kind(edit words: Words, has_pass: Bool) -> Kind {
+  if words.is_done() { return :one_stretch }
+  if not words.eat("every pass") {
     fail words.mistake("a cut looks like \"cut 9-12 pass 2\" or \"cut 12 pass 2 through 20\"")
   }
 
-  from = Place { bar: first, pass }
-  Cut { line: words.line, from, reach: reach else :through, end, is_every_pass }
+  if not words.is_done() {
+    fail words.mistake("\"every pass\" comes once, at the end of the line")
+  }
+
+  if has_pass {
+    fail words.mistake("a cut with \"every pass\" can't have a pass number as well")
+  }
+
+  :every_pass
 }
 
 // Reads a bar or a range, and returns its first and last bars.

@@ -49,7 +49,7 @@ pub fn make(orchestra: Ensemble, wanted: [Cut<Reference>]) -> Plan {
   // A bar that's cut on every pass is never played.
   claim if succeeds {
     every cut in result.cuts, at in result.kept {
-      not (cut.is_every_pass and is_asked_for(cut, score.bar_names()[at]))
+      not (cut.kind is :every_pass and is_asked_for(cut, score.bar_names()[at]))
     }
   }
 
