@@ -176,9 +176,4 @@ pub fn Ensemble.new(take parts: List<Unfolded>) -> Ensemble {
 }
 
 // The conductor's score is the first part.
-pub fn Ensemble.score(self) -> read Unfolded {
-  // The claims on a plan call this, so it needs one of its own.
-  claim result == @parts[0]
-
-  @parts[0]
-}
+pub fn Ensemble.score(self) -> read Unfolded { @parts[0] }

@@ -19,7 +19,7 @@ pub data Plan {
 }
 
 pub fn make(orchestra: Ensemble, wanted: [Cut<Reference>]) -> Plan {
-  spec score = orchestra.score()
+  spec score = orchestra.parts[0]
 
   // A cut by letters is made as that cut by numbers.
   claim if succeeds { are_by_numbers(wanted, score, result.cuts) }
