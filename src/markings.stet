@@ -103,6 +103,7 @@ fn directions_along(part: Part, spots: [Bar]) -> List<Direction> {
   }
 
   var found = List<Direction>(), memory = Memory()
+  found.reserve(spots.size)
   for at, spot in spots {
     invariant found.size == at and memory.taken == taken_by(part, spots[..at], spots.get(at))
     invariant every done in 0..at {

@@ -90,7 +90,7 @@ fn way_text(page: Page, labels: Map<Size, Text>, spot: Bar, direction: Direction
 }
 
 // Returns the name of the sign that the player has to be told to pass over, if there is one.
-fn ignored_sign(part: Part, spot: Bar, direction: Direction) -> Text? {
+fn ignored_sign(part: Part, spot: Bar, direction: Direction) -> Str? {
   Direction { purpose, sign, move } = direction
   match purpose {
     // A player who has lost count might take a :| that isn't due.
@@ -109,7 +109,7 @@ fn ignored_sign(part: Part, spot: Bar, direction: Direction) -> Text? {
   }
 }
 
-fn sign_name(sign: Sign) -> Text? {
+fn sign_name(sign: Sign) -> Str? {
   match sign {
     :no_sign | :ending(_) => none
     :repeat(_) => "repeat"
