@@ -1,17 +1,13 @@
 # pencil
 
-Unfolds a score's repeats and jumps into playing order, and turns a conductor's cuts into what to
-pencil into each part: where to jump, which repeats to ignore and which rests to recount. The parts
-may be marked and numbered differently, so long as they play the same number of bars, and the same
-number before each rehearsal letter that they share.
+pencil is a command for an orchestra's librarian, who has to pencil the conductor's cuts into every part
+before the parts are lent out. That's hard to do by hand, since one part may print a repeat that another
+writes out, and a third may have a long rest there.
 
-`stet build -o tmp/pencil` builds it. It has two commands, and FILE may be `-` for standard input:
-
-    pencil marks FILE    # what to pencil into each part
-    pencil order FILE    # each part's uncut playing order, to look up a pass or find a missing bar
-
-It exits with 1 for a mistake in the file or for parts whose lengths or letters disagree, and with 2
-for a wrong command line or if it can't read or write.
+You describe each part's bars and signs in a text file, and list the cuts. pencil unfolds every part into
+playing order, makes the cuts, and prints what to write in each part: where to jump, which repeats to
+ignore and which rests to recount. The parts may be marked and numbered differently, so long as they play
+the same number of bars, and the same number before each rehearsal letter that they share.
 
 ## An example
 
@@ -36,7 +32,13 @@ cut 12a through 11 pass 2
 cut 15-18 pass 2
 ```
 
-`pencil marks examples/polka.txt` prints:
+Run these commands in the project's folder, to build the program and mark those parts:
+```
+stet build -o tmp/pencil
+tmp/pencil marks examples/polka.txt
+```
+
+The second command prints:
 ```
 cut 12a through 11 pass 2 (8 bars)
 cut 15 pass 2 through 18 pass 2 (4 bars)
@@ -55,6 +57,15 @@ Tuba
   After the rest at 5-12: ignore the repeat and play on to bar 13.
   In the rest at 21-36: count 12 bars instead of 16.
 ```
+
+## The commands
+
+`tmp/pencil marks FILE` prints what to pencil into each part. `tmp/pencil order FILE` prints each part's
+uncut playing order, which helps you to look up a pass or to find a missing bar. FILE has to be in UTF-8,
+and may be `-` for standard input. The rest of this page calls the program just `pencil`.
+
+It exits with 1 for a mistake in the file or for parts whose lengths or letters disagree, and with 2
+for a wrong command line or if it can't read or write.
 
 ## The notation
 

@@ -1,5 +1,5 @@
 #!/bin/sh
-# Runs the built program on the example in README.md, and compares what it prints.
+# Runs the example in README.md by the commands that are shown there, and compares what it prints.
 set -eu
 project=$(dirname "$0")/..
 
@@ -10,8 +10,14 @@ block_after() {
 }
 
 block_after 'This is examples/polka.txt:' | diff - "$project/examples/polka.txt"
-block_after '`pencil marks examples/polka.txt` prints:' > expected
-"$PROGRAM" marks "$project/examples/polka.txt" > out
+block_after "Run these commands in the project's folder, to build the program and mark those parts:" > commands
+block_after 'The second command prints:' > expected
+
+# The program is already built, so this stands in for `stet build -o PATH`, and puts it there.
+stet() { [ $# = 3 ] && [ "$1 $2" = 'build -o' ] && mkdir -p "$(dirname "$3")" && ln -s "$PROGRAM" "$3"; }
+
+cp -R "$project/examples" .
+. ./commands > out
 diff expected out
 "$PROGRAM" marks - < "$project/examples/polka.txt" > out
 diff expected out
