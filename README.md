@@ -156,68 +156,81 @@ to each marked bar, and where there's no instruction, to go by the signs that th
 
 ## What's proved and what's tested
 
-The proofs begin once the file has been read, and end before the marks are put into words. They assume
-that where there's no mark, a player reads the printed signs as the section above and NOTES.md say.
-src/signs.stet states those rules for the proofs.
+What's proved holds for every piece, in any run that doesn't crash. The proofs begin once the file has
+been read, and end before the marks are put into words. They assume that where there's no mark, a player
+reads the printed signs as the section above and NOTES.md say, and src/signs.stet states those rules for
+them. `stet prove` checks the proofs, and `stet test --scripts` runs the tests.
 
-Proved, for every part that's accepted:
-- Its repeats don't overlap, each sign leads to a bar of the part, and no two bars have the same name.
-- Its bar numbers only leap ahead where a run of bars with one letter ends, and then to the number after
-  an earlier bar's.
-- No rehearsal letter is on two bars, and a place such as `4 before @C` can only mean one bar.
-- No return uses a Segno, a Fine or a To Coda in an ending that has a `:|`.
-- Unfolding it ends, and can only crash by running out of memory.
-- Its playing order is the one that its signs give, with no bar missed or misnumbered.
+### Each part is read as it's printed
 
-Proved, for every run that doesn't crash:
-- Parts are accepted for cutting exactly when their unfolded lengths all agree, and no two of them
-  first reach the same letter after different numbers of bars.
-- A cut by letters is the same as that cut by the score's bar numbers.
-- Cuts that follow the rules here and in NOTES.md are accepted, so long as they leave a bar to play.
-- A cut with `every pass` takes out just the bars that the score prints in its range, each time that
-  they're played. So none of them is ever played.
-- Any other cut begins and ends at the bars and passes that it names. With `to`, either kind of cut
-  stops just before its second bar.
+These are proved of every part that's accepted:
+- Its playing order is the one that its signs give, with no bar missed or misnumbered. Unfolding it ends,
+  and can only crash by running out of memory.
+- Its repeats don't overlap, and each sign leads to a bar of the part. No return uses a Segno, a Fine or
+  a To Coda in an ending that has a `:|`.
+- No two bars have the same name, no rehearsal letter is on two bars, and a place such as `4 before @C`
+  can only mean one bar. The numbers only leap ahead where a run of bars with one letter ends, and then
+  to the number after an earlier bar's.
+
+It's only tested that each bar, sign and letter is put where you wrote it, and that mistakes are refused
+with their line. Made-up parts are compared with an order that's worked out another way, which also tests
+src/signs.stet. With a sign left out, moved or doubled, each has to be refused, or else play all of its
+bars and obey all of its signs. Files that are retyped with every kind of line end and space have to get
+the same answer. What `pencil order` prints is only tested too, as are reading the file, printing and the
+exit codes.
+
+### Parts that disagree are reported before any cut is made
+
+It's proved that parts are accepted for cutting exactly when their unfolded lengths all agree, and no two
+of them first reach the same letter after different numbers of bars.
+
+It's only tested that the report names just the parts that differ, each with the first wrong letter that
+it plays.
+
+### The orchestra leaves out just what the conductor cut
+
+These are proved:
+- Every part loses the same bars as the score, counted along its own playing order, and no others.
+- A cut with `every pass` takes out just the bars that the score prints in its range, so none of them is
+  ever played. Any other cut begins and ends at the bars and passes that it names. With `to`, either kind
+  stops just before its second bar. A cut by letters is the same as that cut by the score's bar numbers.
 - A cut that names the same pass at both ends, as `cut 9-12 pass 2` does, takes out no bar on an earlier
   pass. So such cuts on pass 2 or later leave the score's whole first pass intact. Other cuts, such as
   `cut 3 through 7 pass 2`, may take out bars of the first pass.
-- Every part loses the same bars as the score, counted along its own playing order, and no others.
+- Cuts that follow the rules here and in NOTES.md are accepted, so long as they leave a bar to play.
+
+Reading a cut's line is only tested, including where `every pass` may stand in it. So are the numbers of
+bars at the top of the sheet, and that the cuts which a refusal suggests leave out the bars that were
+asked for.
+
+### A player who follows the marks stays with the orchestra
+
+These are proved:
 - A player who obeys the marks, and the printed signs where there's no mark, plays just the bars that
   are left, in order, and then stops. They never jump into or out of the middle of a long rest. They
   count just the bars that are left of it, and never more than are printed.
 - Once they've jumped back, they meet a mark at every choice in each repeat that begins at or before
   the bar that they left. So however they count their passes, they never decide alone whether to take
   that repeat, or which of its endings.
-- No other jump that they meet goes where the print would lead them anyway, and each is right about the
-  sign that's due there.
-- With no cuts, no part gets any marks.
+- No other mark that they meet sends them where the print would lead anyway, and each is right about the
+  sign that's due there. With no cuts, no part gets any marks.
 - In a part that has letters, every bar gets a place such as `4 before @C` that counts out to that very
   bar. It's from the nearest letter, and says "after" in a tie.
 
-Only tested:
-- Reading the notation: that each bar, sign and letter is put where it was written, and that mistakes
-  are refused with their line. Made-up parts are compared with an order that's worked out another way,
-  which also tests src/signs.stet. They have lettered bars, any first number, signs inside repeats and
-  last endings, and returns that share a sign. With a sign left out, moved or doubled, each has to be
-  refused, or else play all of its bars and obey all of its signs. So does each run of three simple
-  forms, with a Segno, a Fine or a To Coda at every place in it.
-- The wording of the marks, including "2nd time only", "every time", "ignore the repeat", "jump back",
-  the reminders and which bar a place is printed beside. A separate test player reads the printed
-  instructions for random parts and cuts, and has to play the right bars, need every instruction, be
-  told at each choice after reading "jump back", find each sign that one names, and count out each place
-  in square brackets. The size of each cut and the number of bars that are left are checked too.
-- That a cut inside a long rest only changes its count, and adds no jump.
-- Reading a cut's line, including where `every pass` may stand in it.
-- That the cuts which a refusal suggests leave out the bars that were asked for.
-- What `pencil order` prints, and that the reports of lengths and letters name just the parts that
-  differ, each with the first wrong letter that it plays.
-- Reading the file, printing and the exit codes. Files that are retyped with every kind of line end and
-  space have to get the same answer, with the same line in a refusal.
+The wording of the marks is only tested, including "2nd time only", "ignore the repeat", "jump back", the
+reminders and which bar a place is printed beside. A separate test player reads the printed instructions
+for random parts and cuts. It has to play the right bars, need every instruction, be told at each choice
+after reading "jump back", find each sign that one names, and count out each place in square brackets.
+It's also only tested that a cut inside a long rest just changes its count, and adds no jump.
+
+## Limits
+
+Only lengths and letters are compared, so two slips in one part that cancel out aren't noticed, unless
+a letter that it shares is first reached between them.
 
 Outside unfolding, indexes and arithmetic are checked as the program runs, so a bug there would stop it.
 
-Only lengths and letters are compared, so two slips in one part that cancel out aren't noticed, unless
-a letter that it shares is first reached between them. 100 parts of 100,000 bars with 1,000 cuts take
-about three seconds, even with 5,000 letters in each. Memory grows by about 160 bytes for each bar of
-the playing order, and by about 50 more for each further part. There's no longest piece, so a slip such
-as `1-400000000` makes `pencil marks` run out of memory, unless another part disagrees.
+100 parts of 100,000 bars with 1,000 cuts take a few seconds at most, even with 5,000 letters in each.
+Memory grows by about 160 bytes for each bar of the playing order, and by about 50 more for each further
+part. There's no longest piece, so a slip such as `1-400000000` makes `pencil marks` run out of memory,
+unless another part disagrees.
