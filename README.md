@@ -90,9 +90,10 @@ U+2028 or U+2029.
 A bar number that's skipped is refused. The numbers may leap ahead to go on from a longer ending, but
 nothing shows where a last ending stops, so they may only do it straight after a bar with a letter. After
 `|: 1-6 [1 7a-10a :|`, you can write `[2 7b 11-16`, but not `[2 7b 8-9 11-16` or `[2 7 11-16`. Bars that
-are left out at that one leap aren't noticed, unless another part disagrees. Nor is a later ending that
-begins at too low a number, or at the wrong one of the numbers that an earlier ending has reached. After
-`|: 1-16 [1 17a-18a :|`, the slips `[2 7b-18b` and `[2 18b` are accepted just as `[2 17b-18b` is.
+are left out at that one leap aren't noticed, unless another part disagrees.
+
+A later ending's first number isn't compared with the first ending's. After `|: 1-16 [1 17a-18a :|`, the
+slips `[2 7b-18b` and `[2 18b` are accepted just as `[2 17b-18b` is, and only another part would show them.
 
 A part may have any of the score's letters, or others, or none. If it writes a repeat or a return out,
 give each letter only the first time.
